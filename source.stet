@@ -1,0 +1,30 @@
+// The programs that the package takes. P is your own type of primitive.
+//
+// Evaluation is strict and goes from left to right. Variables are lexically scoped and never
+// change, so give a mutable one a cell that your primitives read and write.
+
+pub module
+
+pub type Expr<P: Owned> =
+  | variable(Text)
+  // A constant is a primitive with no arguments.
+  | primitive(P, List<Expr<P>>)
+  | function(Function<P>)
+  // Evaluates the callee and then the arguments. After that it fails, unless the callee is a
+  // function that takes that many.
+  | call(Expr<P>, List<Expr<P>>)
+  // A condition, what to evaluate if it's true, and what to evaluate if it isn't.
+  | branch(Expr<P>, Expr<P>, Expr<P>)
+  // Runs the statements in order, and gives the value of the last expression.
+  | block(List<Statement<P>>, Expr<P>)
+
+// A name is in scope for the rest of its block, where it hides any earlier use of that name.
+pub type Statement<P: Owned> =
+  | bind(Text, Expr<P>)
+  | run(Expr<P>)
+  // Named functions that can refer to themselves and to each other.
+  | recursive(List<(Text, Function<P>)>)
+
+// A function literal. The label is yours, for a position in a file or the like. It comes back in
+// the table of origins, and in any problem that's found in the function.
+pub data Function<P: Owned> { parameters: List<Text>, body: Expr<P>, label: Text = "" }
