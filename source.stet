@@ -28,3 +28,28 @@ pub type Statement<P: Owned> =
 // A function literal. The label is yours, for a position in a file or the like. It comes back in
 // the table of origins, and in any problem that's found in the function.
 pub data Function<P: Owned> { parameters: List<Text>, body: Expr<P>, label: Text = "" }
+
+// How many expressions may be nested inside each other, a limit that comes from the stack. A block
+// counts as one level, however many statements it has.
+pub const max_nesting = 2_000
+
+pub type Problem =
+  | unbound_variable(Text)
+  // Two of a function's parameters, or two functions of a recursive group, have this name.
+  | duplicate_name(Text)
+  | too_deep
+
+// Why a program was refused, with the label of the nearest literal around the problem.
+pub data Invalid { problem: Problem, inside: Text? }
+
+Invalid is Shown {
+  fn text(self) -> Text {
+    what = match @problem {
+      :unbound_variable(name) => "the variable {name} isn't bound"
+      :duplicate_name(name) => "the name {name} is declared twice"
+      :too_deep => "expressions are nested more than {max_nesting} deep"
+    }
+
+    if @inside is some(label) and not label.is_empty() { "{what}, in {label}" } else { what }
+  }
+}

@@ -1,0 +1,48 @@
+import ../tests/lisp { Op, parse }
+
+// The names that each literal captures, in the order of their tags.
+fn captures(text: Str) -> Text {
+  program = resolve(parse(text))
+  program.functions.map(each => "[{each.captures.map(id => program.names[id]).join(" ")}]").join("")
+}
+
+test captures {
+  "(fn (x) x)"                                   => "[]"
+  "(fn (x y unused) (fn () (+ y (+ x y))))"      => "[][x y]"
+  "(fn (x) (fn () (fn () x)))"                   => "[][x][x]"
+  "(fn (x) (fn () (+ ((fn () x)) ((fn () x)))))" => "[][x][x][x]"
+  "(fn (x) (fn (x) x))"                          => "[][]"
+  "(fn (x) (fn () (do (let x x) x)))"            => "[][x]"
+  "(fn (x) (fn () (do (do (let x 1) x) x)))"     => "[][x]"
+}
+
+test "an origin has the literal's label, name and parent" {
+  program = resolve(parse("(do (let add (fn (x)\n  (fn (y) (+ x y))))\n  (fn () add))"))
+  expect program.functions.map(each => each.origin) == [
+    Origin { label: "1:18", name: "add", parent: none },
+    Origin { label: "2:7", name: none, parent: 0 },
+    Origin { label: "3:7", name: none, parent: none },
+  ]
+}
+
+fn refusal(text: Str) -> Text {
+  program = parse(text)
+  _ = resolve(program) catch e { return "{e}" }
+  "accepted"
+}
+
+test refusal {
+  "x"                          => "the variable x isn't bound"
+  "(do (do (let x 1) x) x)"    => "the variable x isn't bound"
+  "(do (fn (x) x) x)"          => "the variable x isn't bound"
+  "(do (let f (fn () (f))) 1)" => "the variable f isn't bound, in 1:16"
+  "(fn (x y x) 1)"             => "the name x is declared twice, in 1:5"
+  "(do (let x 1) (let x 2) x)" => "accepted"
+}
+
+test "nesting is refused just past its limit" {
+  var program: source.Expr<Op> = :primitive(:number(1), [])
+  for _ in 1..max_nesting { program = :block([], program) }
+  expect resolve(program) succeeds
+  expect resolve(:block([], program)) fails Invalid { problem: :too_deep, inside: none }
+}
