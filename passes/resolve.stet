@@ -1,5 +1,8 @@
 // The first pass. It numbers the variables and the literals, lifts each literal out of the tree,
 // and finds what it captures.
+//
+// A record can't hold itself, so the functions of a recursive group don't capture each other. Each
+// one begins by making new records for those that it mentions, and captures what those need.
 import ../source { Invalid, Problem, max_nesting }
 import ../target { Origin, Tag, VariableId }
 
@@ -30,19 +33,26 @@ pub fn resolve<P: Owned + Copy>(program: source.Expr<P>) -> Program<P> fails Inv
   Program { main, functions: resolver.functions, names: resolver.bindings.map(each => each.name) }
 }
 
-// The level is the number of literals around the binding.
-type Binding { name: Text, level: Size }
+// The level is the number of literals around the binding. A recursive group is known by its first
+// variable, and its others follow that one.
+type Binding { name: Text, level: Size, group: VariableId? = none }
 
-// A literal whose body is being resolved.
-type Open { tag: Tag, captures: Set<VariableId> = Set() }
+// A literal, and the variables from outside that it's been found to use. Its siblings are those of
+// its own recursive group, which may include itself.
+type Uses {
+  tag: Tag,
+  group: VariableId?,
+  captures: Set<VariableId> = Set(),
+  siblings: Set<VariableId> = Set(),
+}
 
 type Resolver<P: Owned> {
   functions: List<Function<P>> = [],
   bindings: List<Binding> = [],
   // Each name's bindings that are in scope, with the innermost last.
   scope: Map<Text, List<VariableId>> = Map(),
-  // The outermost is first.
-  open: List<Open> = [],
+  // The literals whose bodies are being resolved, with the outermost first.
+  open: List<Uses> = [],
 }
 
 fn Resolver.expression<P: Owned + Copy>(edit self, expr: source.Expr<P>) -> Expr<P> {
@@ -51,7 +61,7 @@ fn Resolver.expression<P: Owned + Copy>(edit self, expr: source.Expr<P>) -> Expr
   match expr {
     :variable(name) => :variable(@use_variable(name))
     :primitive(primitive, arguments) => :primitive(primitive, @expressions(arguments))
-    :function(literal) => :function(@function(literal, none))
+    :function(literal) => :function(@function(literal, group: none).tag)
     :call(callee, arguments) => :call(@expression(callee), @expressions(arguments))
     :branch(condition, yes, no) =>
       :branch(@expression(condition), @expression(yes), @expression(no))
@@ -77,7 +87,7 @@ fn Resolver.block<P: Owned + Copy>(
         resolved.push(:bind(@declare(name), bound))
       }
       :run(effect) => resolved.push(:run(@expression(effect)))
-      :recursive(_) => panic("recursive groups aren't supported yet")
+      :recursive(members) => resolved.append(@group(members))
     }
   }
 
@@ -89,31 +99,79 @@ fn Resolver.block<P: Owned + Copy>(
   :block(resolved, value)
 }
 
-fn Resolver.function<P: Owned + Copy>(edit self, literal: source.Function<P>, name: Text?) -> Tag {
+fn Resolver.function<P: Owned + Copy>(
+  edit self,
+  literal: source.Function<P>,
+  group: VariableId?,
+) -> Uses {
   tag = @functions.size
-  @functions.push(Function {
-    origin: Origin { label: literal.label, name, parent: @open.last()?.tag },
-  })
-
-  @open.push(Open { tag })
+  origin = Origin { label: literal.label, name: none, parent: @open.last()?.tag }
+  @functions.push(Function { origin })
+  @open.push(Uses { tag, group })
   parameters = @declare_all(literal.parameters)
   body = @expression(literal.body)
   for parameter in parameters { @hide(parameter) }
-  closed = @open.pop() else panic("this literal is still open")
+  found = @open.pop() else panic("this literal is still open")
 
   edit function = @functions[tag]
-  function.captures = closed.captures.keys().sorted()
+  function.captures = found.captures.keys().sorted()
   function.parameters = parameters
   function.body = body
-  tag
+  found
+}
+
+// Turns a recursive group into plain bindings, none of which needs another.
+fn Resolver.group<P: Owned + Copy>(
+  edit self,
+  members: [(Text, source.Function<P>)],
+) -> List<Statement<P>> {
+  first = @bindings.size
+  for variable in @declare_all(members.map(((name, _)) => name)) {
+    @bindings[variable].group = first
+  }
+
+  var found = members.map(((_, literal)) => @function(literal, group: first))
+  share_captures(edit found, first)
+
+  for i, member in found {
+    edit function = @functions[member.tag]
+    function.origin.name = members[i].0
+    function.captures = member.captures.keys().sorted()
+    if member.siblings.is_empty() { continue }
+    body = function.body.take() else panic("the group's bodies have been resolved")
+    function.body =
+      :block(member.siblings.map(id => :bind(id, :function(found[id - first].tag))), body)
+  }
+
+  List.filled_by(found.size, i => :bind(first + i, :function(found[i].tag)))
+}
+
+// Has each member of a group capture all that its siblings do, and so on through theirs.
+fn share_captures(edit members: [Uses], first: VariableId) {
+  var users = List.filled(members.size, List<Size>()), pending = List<(Size, VariableId)>()
+  for i, member in members {
+    for sibling in member.siblings { users[sibling - first].push(i) }
+    for variable in member.captures { pending.push((i, variable)) }
+  }
+
+  while pending.pop() is some((member, variable)) {
+    for user in users[member] {
+      if members[user].captures.add(variable) { pending.push((user, variable)) }
+    }
+  }
 }
 
 // Finds a name's binding, and has each literal between that and this use capture it.
 fn Resolver.use_variable(edit self, name: Str) -> VariableId {
   variable = @scope.get(name)?.last() else fail @invalid(:unbound_variable(name))
-  for level in reverse @bindings[variable].level..@open.size {
-    // If this one already captures it, so do those around it.
-    if not @open[level].captures.add(variable) { break }
+  Binding { level: bound_at, group, .. } = @bindings[variable]
+  for level in reverse bound_at..@open.size {
+    edit literal = @open[level]
+    if group is not none and literal.group == group {
+      literal.siblings.add(variable)
+    } else if not literal.captures.add(variable) {
+      break  // It was already known here, and so to the literals further out.
+    }
   }
 
   variable

@@ -16,12 +16,21 @@ test captures {
   "(fn (x) (fn () (do (do (let x 1) x) x)))"     => "[][x]"
 }
 
+test "a recursive function captures what the siblings that it reaches need, and no more" {
+  expect captures("(fn (x) (do (rec (f () (f))) f))") == "[][]"
+  expect captures("(fn (x y z) (do (rec (f () (g x)) (g (n) (h y)) (h (n) (g z))) f))")
+    == "[][x y z][y z][y z]"
+  expect captures("(fn (x) (do (rec (f () (fn () (g))) (g () x)) f))") == "[][x][g][x]"
+  expect captures("(fn (x) (do (rec (f () (do (rec (g () (f x))) g))) (fn () f)))")
+    == "[][x][x f][f]"
+}
+
 test "an origin has the literal's label, name and parent" {
-  program = resolve(parse("(do (let add (fn (x)\n  (fn (y) (+ x y))))\n  (fn () add))"))
+  program = resolve(parse("(do (let add (fn (x)\n  (fn (y) (+ x y))))\n  (rec (again () add)) 1)"))
   expect program.functions.map(each => each.origin) == [
     Origin { label: "1:18", name: "add", parent: none },
     Origin { label: "2:7", name: none, parent: 0 },
-    Origin { label: "3:7", name: none, parent: none },
+    Origin { label: "3:15", name: "again", parent: none },
   ]
 }
 
@@ -32,12 +41,15 @@ fn refusal(text: Str) -> Text {
 }
 
 test refusal {
-  "x"                          => "the variable x isn't bound"
-  "(do (do (let x 1) x) x)"    => "the variable x isn't bound"
-  "(do (fn (x) x) x)"          => "the variable x isn't bound"
-  "(do (let f (fn () (f))) 1)" => "the variable f isn't bound, in 1:16"
-  "(fn (x y x) 1)"             => "the name x is declared twice, in 1:5"
-  "(do (let x 1) (let x 2) x)" => "accepted"
+  "x"                              => "the variable x isn't bound"
+  "(do (do (let x 1) x) x)"        => "the variable x isn't bound"
+  "(do (fn (x) x) x)"              => "the variable x isn't bound"
+  "(do (let f (fn () (f))) 1)"     => "the variable f isn't bound, in 1:16"
+  "(fn (x y x) 1)"                 => "the name x is declared twice, in 1:5"
+  "(do (rec (f () 1) (f () 2)) 1)" => "the name f is declared twice"
+  "(do (do (rec (f () 1)) 1) f)"   => "the variable f isn't bound"
+  "(do (rec ) 1)"                  => "accepted"
+  "(do (let x 1) (let x 2) x)"     => "accepted"
 }
 
 test "nesting is refused just past its limit" {
