@@ -29,6 +29,16 @@ pub type Statement<P: Owned> =
 // the table of origins, and in any problem that's found in the function.
 pub data Function<P: Owned> { parameters: List<Text>, body: Expr<P>, label: Text = "" }
 
+// One way in which a primitive can pass on a function that it was given. A primitive that only
+// computes has none. It may always return plain data, so that needs no route.
+pub data Route { from: From, to: To }
+
+// A store stands for all the places of one kind where primitives keep values, such as the items of
+// every list. Whatever goes into a store is taken to come out wherever it's read, so the more
+// finely you name your stores, the smaller the dispatchers will be.
+pub type From = argument(Size) | store(Text)
+pub type To = returned | store(Text)
+
 // How many expressions may be nested inside each other, a limit that comes from the stack. A block
 // counts as one level, however many statements it has.
 pub const max_nesting = 2_000
@@ -37,6 +47,8 @@ pub type Problem =
   | unbound_variable(Text)
   // Two of a function's parameters, or two functions of a recursive group, have this name.
   | duplicate_name(Text)
+  // A primitive has a route from this argument, and was given too few for that.
+  | missing_argument(Size)
   | too_deep
 
 // Why a program was refused, with the label of the nearest literal around the problem.
@@ -47,6 +59,7 @@ Invalid is Shown {
     what = match @problem {
       :unbound_variable(name) => "the variable {name} isn't bound"
       :duplicate_name(name) => "the name {name} is declared twice"
+      :missing_argument(at) => "a primitive has a route from argument {at}, which it wasn't given"
       :too_deep => "expressions are nested more than {max_nesting} deep"
     }
 

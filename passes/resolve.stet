@@ -6,11 +6,14 @@
 import ../source { Invalid, Problem, max_nesting }
 import ../target { Origin, Tag, VariableId }
 
+// Each call has its own number, counting from 0.
+pub type Site = Size
+
 pub type Expr<P: Owned> =
   | variable(VariableId)
   | primitive(P, List<Expr<P>>)
   | function(Tag)
-  | call(Expr<P>, List<Expr<P>>)
+  | call(Site, Expr<P>, List<Expr<P>>)
   | branch(Expr<P>, Expr<P>, Expr<P>)
   | block(List<Statement<P>>, Expr<P>)
 
@@ -25,12 +28,18 @@ pub data Function<P: Owned> {
   body: Expr<P>? = none,
 }
 
-pub data Program<P: Owned> { main: Expr<P>, functions: List<Function<P>>, names: List<Text> }
+pub data Program<P: Owned> {
+  main: Expr<P>,
+  functions: List<Function<P>>,
+  // By variable.
+  names: List<Text>,
+}
 
 pub fn resolve<P: Owned + Copy>(program: source.Expr<P>) -> Program<P> fails Invalid {
   var resolver = Resolver<P> {}
   main = resolver.expression(program) catch TooDeep(_) { fail resolver.invalid(:too_deep) }
-  Program { main, functions: resolver.functions, names: resolver.bindings.map(each => each.name) }
+  names = resolver.bindings.map(binding => binding.name)
+  Program { main, functions: resolver.functions, names }
 }
 
 // The level is the number of literals around the binding. A recursive group is known by its first
@@ -49,6 +58,7 @@ type Uses {
 type Resolver<P: Owned> {
   functions: List<Function<P>> = [],
   bindings: List<Binding> = [],
+  site_count: Size = 0,
   // Each name's bindings that are in scope, with the innermost last.
   scope: Map<Text, List<VariableId>> = Map(),
   // The literals whose bodies are being resolved, with the outermost first.
@@ -62,7 +72,7 @@ fn Resolver.expression<P: Owned + Copy>(edit self, expr: source.Expr<P>) -> Expr
     :variable(name) => :variable(@use_variable(name))
     :primitive(primitive, arguments) => :primitive(primitive, @expressions(arguments))
     :function(literal) => :function(@function(literal, group: none).tag)
-    :call(callee, arguments) => :call(@expression(callee), @expressions(arguments))
+    :call(callee, arguments) => :call(@new_site(), @expression(callee), @expressions(arguments))
     :branch(condition, yes, no) =>
       :branch(@expression(condition), @expression(yes), @expression(no))
     :block(statements, last) => @block(statements, last)
@@ -159,6 +169,11 @@ fn share_captures(edit members: [Uses], first: VariableId) {
       if members[user].captures.add(variable) { pending.push((user, variable)) }
     }
   }
+}
+
+fn Resolver.new_site(edit self) -> Site {
+  @site_count += 1
+  @site_count - 1
 }
 
 // Finds a name's binding, and has each literal between that and this use capture it.

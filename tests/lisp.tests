@@ -5,7 +5,7 @@
 // A statement is (let x VALUE), (rec (f (x) BODY) …) or an expression. A literal's label is its
 // line and column.
 import scan
-import ../source { Expr, Function, Statement }
+import ../source { Expr, Function, Route, Statement }
 
 pub type Op =
   | number(Int)
@@ -22,6 +22,21 @@ pub type Op =
   | set(Text)
   // Makes a cell of the second kind from one of the first.
   | convert(Text, Text)
+
+pub fn routes(op: Op, _argument_count: Size) -> List<Route> {
+  match op {
+    :number(_) | :add | :subtract | :less => []
+    :print => [Route { from: :argument(0), to: :returned }]
+    :select => [
+      Route { from: :argument(1), to: :returned },
+      Route { from: :argument(2), to: :returned },
+    ]
+    :cell(kind) => [Route { from: :argument(0), to: :store(kind) }]
+    :get(kind) => [Route { from: :store(kind), to: :returned }]
+    :set(kind) => [Route { from: :argument(1), to: :store(kind) }]
+    :convert(from, to) => [Route { from: :store(from), to: :store(to) }]
+  }
+}
 
 pub fn parse(text: Str) -> Expr<Op> {
   var input = scan.new(text)

@@ -1,0 +1,42 @@
+import ../tests/lisp
+
+// What the program's value may be: the tags, and then a dot if it may be plain data.
+fn outcomes(text: Str) -> Text {
+  traced = trace(resolve.resolve(lisp.parse(text)), lisp.routes)
+  values = flow.solve(traced.graph).values[traced.output]
+  tags = values.filter_map(value => if value is :function(tag) { tag } else { none }).sorted()
+  tags.map(tag => "{tag}").join("") + if values.has(:plain) { "." } else { "" }
+}
+
+test "functions are followed through variables, branches, arguments and results" {
+  expect outcomes("(+ 1 2)") == "."
+  expect outcomes("(do (let f (fn () 1)) (let g f) g)") == "0"
+  expect outcomes("(if (fn () 1) (fn () 2) (fn () 3))") == "12"
+  expect outcomes("((fn (a b) b) (fn () 1) (fn () 2))") == "2"
+  expect outcomes("(((fn (f) (fn () f)) (fn () 1)))") == "2"
+  expect outcomes("(do (rec (f (g) (if 1 g (f (fn () 1))))) (f (fn () 2)))") == "12"
+}
+
+test "functions are followed along primitives' routes, and no others" {
+  expect outcomes("(+ (fn () 1) 2)") == "."
+  expect outcomes("(select (fn () 1) (fn () 2) (fn () 3))") == "12."
+  expect outcomes("(do (cell.a (fn () 1)) (get.b (cell.b (fn () 2))))") == "1."
+  expect outcomes("(do (let c (cell.a 0)) (let f (get.a c)) (set.a c (fn () 1)) f)") == "0."
+  expect outcomes("(get.b (convert.a.b (cell.a (fn () 1))))") == "0."
+}
+
+test "nothing flows from a function that's never called, or through a call that doesn't fit" {
+  expect outcomes("(do (let id (fn (x) x)) (fn () (id id)) (id 1))") == "."
+  expect outcomes("(do (let c (cell.a 0)) (fn () (set.a c (fn () 1))) (get.a c))") == "."
+  expect outcomes("((fn (x) x) 1 2)") == ""
+}
+
+test "calls of what's in one store share a node" {
+  program = lisp.parse("(do (let c (cell.a 0)) (let f (get.a c)) (f 1) ((get.a c) 2))")
+  expect trace(resolve.resolve(program), lisp.routes).graph.calls.size == 1
+}
+
+test "a route from an argument that isn't there is refused" {
+  program = resolve.resolve(lisp.parse("(fn (c) (set.a c))"))
+  expect trace(program, lisp.routes) fails Invalid { problem: :missing_argument(1), inside: "1:5" }
+}
