@@ -19,3 +19,20 @@ pub data Origin {
   // The nearest literal that it was written inside.
   parent: Tag?,
 }
+
+pub type VariantId = Size
+pub type DispatcherId = Size
+
+// Where a call goes.
+pub type Target =
+  | direct(Tag)
+  | dispatcher(DispatcherId)
+  // No function that takes this many arguments can arrive, so the call fails if it's reached.
+  | nowhere
+
+// Calls the function that has the record's tag. Calls with the same targets share a dispatcher.
+pub data Dispatcher {
+  // At least two, in rising order. They're all in one variant, and take as many arguments as each
+  // other.
+  cases: List<Tag>,
+}
