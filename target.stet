@@ -1,4 +1,5 @@
-// The programs that the package returns.
+// The programs that the package returns. No expression here makes a function or calls a value:
+// there are only records, and calls of functions that are named by their tags.
 
 pub module
 
@@ -7,8 +8,54 @@ pub module
 // ones.
 pub type Tag = Size
 
-// Each binding in the source has its own id, so nothing is shadowed.
+// Each binding in the source has its own id, which no function binds twice. A function that
+// captures a variable knows it by the same id.
 pub type VariableId = Size
+
+pub type DispatcherId = Size
+
+pub data Program<P: Owned> {
+  main: Expr<P>,
+  // These two are by tag.
+  functions: List<Function<P>>,
+  origins: List<Origin>,
+  // The rest are by their ids.
+  dispatchers: List<Dispatcher>,
+  variables: List<Variable>,
+}
+
+// The cases that the source has too mean what they do there.
+pub type Expr<P: Owned> =
+  | variable(VariableId)
+  | primitive(P, List<Expr<P>>)
+  // Makes a record with this tag, whose fields are the values of these variables.
+  | record(Tag, List<VariableId>)
+  | call(Call<P>)
+  | branch(Expr<P>, Expr<P>, Expr<P>)
+  | block(List<Statement<P>>, Expr<P>)
+
+pub type Statement<P: Owned> = bind(VariableId, Expr<P>) | run(Expr<P>)
+
+// Evaluates the record and then the arguments, and passes them all to the target.
+pub data Call<P: Owned> {
+  target: Target,
+  // Whether the record may turn out to be plain data, or to have a tag that isn't the target's. The
+  // call then has to fail, after its arguments have been evaluated, as the source's call would.
+  needs_check: Bool,
+  record: Expr<P>,
+  arguments: List<Expr<P>>,
+}
+
+// What a literal's code becomes. A call binds the record's fields to the captures, and the
+// arguments to the parameters. The body can use those and what it binds itself, and nothing else.
+pub data Function<P: Owned> {
+  captures: List<VariableId>,
+  parameters: List<VariableId>,
+  // This is none if no call can reach the function.
+  body: Expr<P>?,
+}
+
+pub data Variable { name: Text }
 
 // Where a tag came from.
 pub data Origin {
@@ -19,9 +66,6 @@ pub data Origin {
   // The nearest literal that it was written inside.
   parent: Tag?,
 }
-
-pub type VariantId = Size
-pub type DispatcherId = Size
 
 // Where a call goes.
 pub type Target =

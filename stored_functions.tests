@@ -1,0 +1,98 @@
+import ./tests/lisp { Op }
+import ./tests/source_model
+import ./tests/target_model
+
+fn rewritten(text: Str) -> target.Program<Op> { rewrite(lisp.parse(text), lisp.routes) }
+
+// How the program ends, if rewriting it changes nothing that can be seen.
+fn ending(text: Str) -> Text {
+  run = target_model.run(rewritten(text))
+  if run == source_model.run(lisp.parse(text)) { run.ending } else { "the runs differ" }
+}
+
+test "a literal becomes a record of what it captures, and its call becomes direct" {
+  program = rewritten("(do (let n 1) ((fn (x) (+ x n)) n))")
+  call = target.Call<Op> {
+    target: :direct(0),
+    needs_check: false,
+    record: :record(0, [0]),
+    arguments: [:variable(0)],
+  }
+
+  expect program.main == :block([:bind(0, :primitive(:number(1), []))], :call(call))
+  expect program.functions == [
+    target.Function {
+      captures: [0],
+      parameters: [1],
+      body: :primitive(:add, [:variable(1), :variable(0)]),
+    },
+  ]
+  expect program.origins == [target.Origin { label: "1:20", name: none, parent: none }]
+  expect program.dispatchers.is_empty()
+}
+
+test "two records of one literal keep their own values" {
+  expect ending(
+    "(do (let adder (fn (n) (fn (x) (+ x n)))) (let a (adder 1)) (let b (adder 20)) (a (b 300)))"
+  ) == "321"
+}
+
+test "a captured variable isn't confused with a later one of the same name" {
+  expect ending("(do (let x 1) (rec (f () (g)) (g () x)) (let x 20) ((fn (x) (+ x (f))) 300))")
+    == "301"
+}
+
+test "functions that call each other keep what they captured" {
+  expect ending("""
+    (do (let yes 10) (let no 20)
+        (rec (even (n) (if n (odd (- n 1)) yes)) (odd (n) (if n (even (- n 1)) no)))
+        (+ (even 7) (even 8)))
+    """)
+    == "30"
+}
+
+test "a continuation can hold another of its own kind" {
+  expect ending(
+    "(do (rec (sum (n k) (if n (sum (- n 1) (fn (rest) (k (+ n rest)))) (k 0)))) (sum 10 (fn (x) x)))"
+  ) == "55"
+}
+
+test "a function can be applied to itself" {
+  expect ending("((fn (f) (f f 4)) (fn (again n) (if n (+ n (again again (- n 1))) 0)))") == "10"
+  expect ending("((fn (f) (f f)) (fn (f) (f f)))") == "out_of_calls"
+}
+
+test "a function that's stored later is still covered" {
+  expect ending("""
+    (do (let hook (cell.a (fn () 1)))
+        (let fire (fn () ((get.a hook))))
+        (let first (fire))
+        (set.a hook (fn () 20))
+        (+ first (fire)))
+    """)
+    == "21"
+}
+
+test "a direct call still evaluates its callee, and before its arguments" {
+  program = rewritten("((do 1 (fn (a b) 4)) 2 3)")
+  expect program.main is :call(call) and call.target == :direct(0)
+  expect target_model.run(program).steps == [1, 2, 3, 4].map(n => "number({n}) ")
+}
+
+test "a bad call still fails, after its arguments" {
+  expect ending("(1 (print 2))") == "bad_call"
+  expect ending("((if 0 (fn (x) x) 1) (print 2))") == "bad_call"
+  expect ending("((if 0 (fn (x) x) (fn () 1)) (print 2))") == "bad_call"
+  expect ending("((if 0 (if 0 (fn (x) x) (fn (y) y)) (fn () 1)) (print 2))") == "bad_call"
+}
+
+test "a function that's never called keeps its tag and loses its body" {
+  program = rewritten("(do (let apply (fn (f) (f))) (fn () (apply (fn () 1))) (apply (fn () 2)))")
+  expect program.functions.map(function => function.body is not none) == [true, false, false, true]
+  expect program.origins.size == 4 and program.dispatchers.is_empty()
+}
+
+test "a route that was left out makes a call fail, and never runs the wrong function" {
+  program = lisp.parse("((if 0 (fn () 1) (get.a (cell.a (fn () 2)))))")
+  expect target_model.run(rewrite(program, (_, _) => [])).ending == "bad_call"
+}

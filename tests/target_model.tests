@@ -1,0 +1,80 @@
+// What a rewritten program means. This interpreter has no closures, and a function sees only its
+// record and its arguments. It panics if the program breaks a promise that target.stet makes.
+import ./lisp { Op }
+import ./machine { Machine, Run, Stop, Value }
+import ../target { Call, Expr, Program, Tag, VariableId }
+
+type Record { tag: Tag, fields: Frozen<List<Value<Record>>> }
+type Frame = Map<VariableId, Value<Record>>
+type Interpreter { program: read Program<Op>, machine: Machine<Record> = Machine {} }
+
+pub fn run(program: Program<Op>) -> Run {
+  var interpreter = Interpreter { program }, frame = Frame()
+  ending = interpreter.evaluate(program.main, edit frame).describe() catch e { "{e}" }
+  Run { steps: interpreter.machine.steps, ending }
+}
+
+fn Interpreter.evaluate(edit self, expr: Expr<Op>, edit frame: Frame) -> Value<Record> {
+  match expr {
+    :variable(variable) => frame[variable]
+    :primitive(op, arguments) => {
+      values = arguments.map(argument => @evaluate(argument, edit frame))
+      @machine.apply(op, values)
+    }
+    :record(tag, fields) =>
+      :function(Record { tag, fields: Frozen.of(fields.map(id => frame[id])) })
+    :call(call) => @call(call, edit frame)
+    :branch(condition, yes, no) => if @evaluate(condition, edit frame).is_true() {
+      @evaluate(yes, edit frame)
+    } else {
+      @evaluate(no, edit frame)
+    }
+    :block(statements, last) => {
+      for statement in statements {
+        match statement {
+          :bind(variable, value) => {
+            bound = @evaluate(value, edit frame)
+            @bind(edit frame, variable, bound)
+          }
+          :run(effect) => _ = @evaluate(effect, edit frame)
+        }
+      }
+
+      @evaluate(last, edit frame)
+    }
+  }
+}
+
+fn Interpreter.call(edit self, call: Call<Op>, edit frame: Frame) -> Value<Record> {
+  called = @evaluate(call.record, edit frame)
+  arguments = call.arguments.map(argument => @evaluate(argument, edit frame))
+  cases: List<Tag> = match call.target {
+    :direct(tag) => [tag]
+    :dispatcher(id) => @program.dispatchers[id].cases
+    :nowhere => []
+  }
+
+  if called is :function(record) and cases.has(record.tag) { return @enter(record, arguments) }
+  if not call.needs_check {
+    panic("a call with no check got something that isn't its target")
+  }
+
+  fail Stop.bad_call
+}
+
+fn Interpreter.enter(edit self, record: Record, arguments: [Value<Record>]) -> Value<Record> {
+  @machine.count_call()
+  function = copy @program.functions[record.tag]
+  body = function.body else panic("a function with no body was called")
+  if record.fields.size != function.captures.size { panic("a record has the wrong fields") }
+  if arguments.size != function.parameters.size { panic("a target doesn't fit its call") }
+
+  var frame = Frame()
+  for i, variable in function.captures { @bind(edit frame, variable, record.fields[i]) }
+  for i, variable in function.parameters { @bind(edit frame, variable, arguments[i]) }
+  @evaluate(body, edit frame)
+}
+
+fn Interpreter.bind(self, edit frame: Frame, variable: VariableId, value: Value<Record>) {
+  if frame.put(variable, value) is not none { panic("a function binds a variable twice") }
+}
