@@ -1,3 +1,4 @@
+import ./tests/generate
 import ./tests/lisp { Op }
 import ./tests/source_model
 import ./tests/target_model
@@ -95,4 +96,31 @@ test "a function that's never called keeps its tag and loses its body" {
 test "a route that was left out makes a call fail, and never runs the wrong function" {
   program = lisp.parse("((if 0 (fn () 1) (get.a (cell.a (fn () 2)))))")
   expect target_model.run(rewrite(program, (_, _) => [])).ending == "bad_call"
+}
+
+test "any program runs the same primitives in the same order, and ends the same way" (seed: u64) {
+  for offset in 0..5 {
+    program = generate.program(seed +% u64(offset))
+    expect target_model.run(rewrite(program, lisp.routes)) == source_model.run(program)
+  }
+}
+
+test "every literal has its own row in the table of origins" (seed: u64) {
+  program = rewrite(generate.program(seed), lisp.routes)
+  expect program.origins.size == program.functions.size
+  for tag, origin in program.origins { expect origin.label == "{tag}" }
+}
+
+// Without this, a change to the generator could leave the tests above with little to compare.
+test "the generated programs have dispatchers, and end in every way" {
+  var endings = Map<Text, Int>(), with_dispatchers = 0
+  for seed in 0..200 {
+    program = rewrite(generate.program(u64(seed)), lisp.routes)
+    run = target_model.run(program)
+    endings.increment(if run.ending.to_int() is none { run.ending } else { "number" })
+    with_dispatchers += Int(not program.dispatchers.is_empty())
+  }
+
+  expect endings["number"] >= 100 and with_dispatchers >= 80
+  expect ["bad_call", "bad_primitive", "out_of_calls"].all(each => endings.has(each))
 }
