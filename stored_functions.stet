@@ -8,6 +8,7 @@ pub module
 
 import ./passes/emit
 import ./passes/flow
+import ./passes/group
 import ./passes/plan
 import ./passes/resolve
 import ./passes/trace
@@ -26,5 +27,7 @@ pub fn rewrite<P: Owned + Copy>(
   resolved = resolve.resolve(program)
   traced = trace.trace(resolved, routes)
   solution = flow.solve(traced.graph)
-  emit.emit(resolved, traced, solution.is_called, plan.plan(traced.graph, solution))
+  plans = plan.plan(traced.graph, solution)
+  groups = group.group(solution.values, resolved.functions.size)
+  emit.emit(resolved, traced, solution.is_called, plans, groups)
 }

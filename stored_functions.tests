@@ -23,8 +23,10 @@ test "a literal becomes a record of what it captures, and its call becomes direc
   expect program.main == :block([:bind(0, :primitive(:number(1), []))], :call(call))
   expect program.functions == [
     target.Function {
+      variant: 0,
       captures: [0],
       parameters: [1],
+      returns: none,
       body: :primitive(:add, [:variable(1), :variable(0)]),
     },
   ]
@@ -94,7 +96,7 @@ test "a function that's never called keeps its tag and loses its body" {
 }
 
 test "a route that was left out makes a call fail, and never runs the wrong function" {
-  program = lisp.parse("((if 0 (fn () 1) (get.a (cell.a (fn () 2)))))")
+  program = lisp.parse("((if 0 (fn () 1) (select 1 (fn () 2) 0)))")
   expect target_model.run(rewrite(program, (_, _) => [])).ending == "bad_call"
 }
 
@@ -109,6 +111,55 @@ test "every literal has its own row in the table of origins" (seed: u64) {
   program = rewrite(generate.program(seed), lisp.routes)
   expect program.origins.size == program.functions.size
   for tag, origin in program.origins { expect origin.label == "{tag}" }
+}
+
+fn variant_tags(text: Str) -> Text {
+  "{rewritten(text).variants.map(variant => variant.cases.map(case => case.tag))}"
+}
+
+test "tags share a variant only if they can reach the same place, or are linked by some that can" {
+  expect variant_tags("1") == "[]"
+  expect variant_tags("(+ ((fn () 1)) ((fn () 2)))") == "[[0], [1]]"
+  expect variant_tags("(do (cell.a (fn () 1)) (cell.b (fn () 2)) (cell.a (fn () 3)) 0)")
+    == "[[0, 2], [1]]"
+  expect variant_tags("(do (let a (fn () 1)) (let b (fn () 2)) (if 1 a b) (if 1 b (fn () 3)))")
+    == "[[0, 1, 2]]"
+  expect variant_tags("(do (let a (fn () 1)) (let b (fn () 2)) (fn () (if 1 a b)))")
+    == "[[0], [1], [2]]"
+}
+
+test "a case's fields have the captures' names and variants" {
+  program =
+    rewritten("(do (rec (sum (n k) (sum n (fn (rest) (k (+ n rest)))))) (sum 1 (fn (x) x)))")
+  expect program.variants[1].cases == [
+    target.Case {
+      tag: 1,
+      fields: [
+        target.Variable { name: "n", variant: none },
+        target.Variable { name: "k", variant: 1 },
+      ],
+    },
+    target.Case { tag: 2, fields: [] },
+  ]
+}
+
+test "every tag is in just one variant, and so are a dispatcher's cases" (seed: u64) {
+  program = rewrite(generate.program(seed), lisp.routes)
+  var tags = List<target.Tag>()
+  for id, variant in program.variants {
+    for case in variant.cases {
+      tags.push(case.tag)
+      function = program.functions[case.tag]
+      expect function.variant == id
+      expect case.fields == function.captures.map(capture => program.variables[capture])
+      expect Set.of(case.fields.map(field => field.name)).size == case.fields.size
+    }
+  }
+
+  expect tags.size == program.functions.size and Set.of(tags).size == tags.size
+  for dispatcher in program.dispatchers {
+    expect Set.of(dispatcher.cases.map(tag => program.functions[tag].variant)).size == 1
+  }
 }
 
 // Without this, a change to the generator could leave the tests above with little to compare.

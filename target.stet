@@ -13,14 +13,20 @@ pub type Tag = Size
 pub type VariableId = Size
 
 pub type DispatcherId = Size
+pub type VariantId = Size
 
 pub data Program<P: Owned> {
   main: Expr<P>,
+  // The variant of any record that main gives.
+  returns: VariantId?,
+  // The variant of the records in each store, for those that can hold any.
+  stores: Map<Text, VariantId>,
   // These two are by tag.
   functions: List<Function<P>>,
   origins: List<Origin>,
   // The rest are by their ids.
   dispatchers: List<Dispatcher>,
+  variants: List<Variant>,
   variables: List<Variable>,
 }
 
@@ -49,13 +55,26 @@ pub data Call<P: Owned> {
 // What a literal's code becomes. A call binds the record's fields to the captures, and the
 // arguments to the parameters. The body can use those and what it binds itself, and nothing else.
 pub data Function<P: Owned> {
+  // The variant that has this function's tag.
+  variant: VariantId,
   captures: List<VariableId>,
   parameters: List<VariableId>,
+  // The variant of any record that it returns.
+  returns: VariantId?,
   // This is none if no call can reach the function.
   body: Expr<P>?,
 }
 
-pub data Variable { name: Text }
+// Any record that the variable holds is of this variant, and if that's none it never holds one. It
+// may hold plain data either way. The name is the source's, so it needn't be unique.
+pub data Variable { name: Text, variant: VariantId? }
+
+// A new type, with a case for each of the tags that can end up in the same places. A field may be
+// of the variant that it's in, as when one continuation captures another.
+pub data Variant { cases: List<Case> }
+
+// A case's fields are its function's captures, and have different names from each other.
+pub data Case { tag: Tag, fields: List<Variable> }
 
 // Where a tag came from.
 pub data Origin {

@@ -1,34 +1,62 @@
 // The last pass. It puts a record in place of each literal, and gives each call its target.
+import ./group { Groups }
 import ./plan { Plans }
 import ./resolve
 import ./trace { Traced }
-import ../target { Call, Expr, Function, Program, Statement, Variable }
+import ../target { Call, Case, Expr, Function, Program, Statement, Tag, Variable, Variant }
 
 pub fn emit<P: Owned + Copy>(
   program: resolve.Program<P>,
   traced: Traced,
   is_called: [Bool],
   plans: Plans,
+  groups: Groups,
 ) -> Program<P> {
-  emitter = Emitter { functions: program.functions, traced, plans }
+  emitter = Emitter { functions: program.functions, traced, plans, groups }
+  variables = List.filled_by(program.names.size, id => Variable {
+    name: program.names[id],
+    variant: groups.held[traced.variables[id]],
+  })
+
+  var stores = Map<Text, target.VariantId>()
+  for name, node in traced.stores {
+    if groups.held[node] is some(variant) { stores[name] = variant }
+  }
+
   Program {
     main: emitter.expression(program.main),
+    returns: groups.held[traced.output],
+    stores,
     functions: List.filled_by(program.functions.size, tag => emitter.function(tag, is_called[tag])),
     origins: program.functions.map(function => function.origin),
     dispatchers: plans.dispatchers.keys(),
-    variables: program.names.map(name => Variable { name }),
+    variants: groups.members.map(tags => emitter.variant(tags, variables)),
+    variables,
   }
 }
 
-type Emitter<P: Owned> { functions: [resolve.Function<P>], traced: read Traced, plans: read Plans }
+type Emitter<P: Owned> {
+  functions: [resolve.Function<P>],
+  traced: read Traced,
+  plans: read Plans,
+  groups: read Groups,
+}
+
+fn Emitter.variant(self, tags: [Tag], variables: [Variable]) -> Variant {
+  Variant {
+    cases: tags.map(tag => Case { tag, fields: @functions[tag].captures.map(id => variables[id]) }),
+  }
+}
 
 // The analysis skips a function that's never called, so there's nothing true to say of its calls.
-fn Emitter.function<P: Owned + Copy>(self, tag: target.Tag, is_called: Bool) -> Function<P> {
+fn Emitter.function<P: Owned + Copy>(self, tag: Tag, is_called: Bool) -> Function<P> {
   function = @functions[tag]
   body = function.body else panic("a resolved function has a body")
   Function {
+    variant: @groups.variants[tag],
     captures: function.captures,
     parameters: function.parameters,
+    returns: @groups.held[@traced.graph.functions[tag].output],
     body: if is_called { @expression(body) } else { none },
   }
 }

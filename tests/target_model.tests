@@ -2,7 +2,7 @@
 // record and its arguments. It panics if the program breaks a promise that target.stet makes.
 import ./lisp { Op }
 import ./machine { Machine, Run, Stop, Value }
-import ../target { Call, Expr, Program, Tag, VariableId }
+import ../target { Call, Expr, Program, Tag, VariableId, VariantId }
 
 type Record { tag: Tag, fields: Frozen<List<Value<Record>>> }
 type Frame = Map<VariableId, Value<Record>>
@@ -10,8 +10,12 @@ type Interpreter { program: read Program<Op>, machine: Machine<Record> = Machine
 
 pub fn run(program: Program<Op>) -> Run {
   var interpreter = Interpreter { program }, frame = Frame()
-  ending = interpreter.evaluate(program.main, edit frame).describe() catch e { "{e}" }
-  Run { steps: interpreter.machine.steps, ending }
+  value = interpreter.evaluate(program.main, edit frame) catch e {
+    return Run { steps: interpreter.machine.steps, ending: "{e}" }
+  }
+
+  interpreter.check_variant(value, program.returns)
+  Run { steps: interpreter.machine.steps, ending: value.describe() }
 }
 
 fn Interpreter.evaluate(edit self, expr: Expr<Op>, edit frame: Frame) -> Value<Record> {
@@ -19,7 +23,9 @@ fn Interpreter.evaluate(edit self, expr: Expr<Op>, edit frame: Frame) -> Value<R
     :variable(variable) => frame[variable]
     :primitive(op, arguments) => {
       values = arguments.map(argument => @evaluate(argument, edit frame))
-      @machine.apply(op, values)
+      output = @machine.apply(op, values)
+      if op is :get(kind) { @check_variant(output, @program.stores.get(kind)) }
+      output
     }
     :record(tag, fields) =>
       :function(Record { tag, fields: Frozen.of(fields.map(id => frame[id])) })
@@ -72,9 +78,20 @@ fn Interpreter.enter(edit self, record: Record, arguments: [Value<Record>]) -> V
   var frame = Frame()
   for i, variable in function.captures { @bind(edit frame, variable, record.fields[i]) }
   for i, variable in function.parameters { @bind(edit frame, variable, arguments[i]) }
-  @evaluate(body, edit frame)
+  output = @evaluate(body, edit frame)
+  @check_variant(output, function.returns)
+  output
 }
 
 fn Interpreter.bind(self, edit frame: Frame, variable: VariableId, value: Value<Record>) {
+  @check_variant(value, @program.variables[variable].variant)
   if frame.put(variable, value) is not none { panic("a function binds a variable twice") }
+}
+
+fn Interpreter.check_variant(self, value: Value<Record>, variant: VariantId?) {
+  :function(record) = value else return
+  id = variant else panic("a record is in a place that has no variant")
+  case = @program.variants[id].cases.first_where(each => each.tag == record.tag)
+    else panic("a record is in a place of another variant")
+  if case.fields.size != record.fields.size { panic("a record doesn't have its case's fields") }
 }

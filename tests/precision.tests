@@ -1,0 +1,161 @@
+// Compares each call's targets with those of a textbook 0-CFA, which has no graph and shares
+// nothing. It walks every body that's been called, again and again, until it learns nothing new.
+import ./generate
+import ./lisp { Op }
+import ../passes/flow { Value }
+import ../passes/resolve
+import ../stored_functions
+import ../target
+
+type Place = variable(Size) | returned(Size) | cells(Text) | callee(resolve.Site)
+
+type Model {
+  program: read resolve.Program<Op>,
+  known: Map<Place, Set<Value>> = Map(),
+  called: Set<Size> = Set(),
+}
+
+fn Model.settle(edit self) {
+  loop {
+    before = (copy @known, copy @called)
+    _ = @values(copy @program.main)
+    for tag in @called.keys() {
+      body = copy @program.functions[tag].body else panic("a resolved function has a body")
+      @learn(:returned(tag), @values(body))
+    }
+
+    if before == (@known, @called) { return }
+  }
+}
+
+fn Model.learn(edit self, place: Place, values: Set<Value>) {
+  @known.get_or_insert(place, Set()).add_all(values)
+}
+
+fn Model.at(self, place: Place) -> Set<Value> { @known.get(place) else Set() }
+
+fn Model.values(edit self, expr: resolve.Expr<Op>) -> Set<Value> {
+  match expr {
+    :variable(variable) => @at(:variable(variable))
+    :function(tag) => Set.of([Value.function(tag)])
+    :primitive(op, arguments) =>
+      @primitive(op, arguments.map(each => @values(each))).union(Set.of([Value.plain]))
+    :call(site, callee, arguments) => {
+      @learn(:callee(site), @values(callee))
+      given = arguments.map(argument => @values(argument))
+      var output = Set<Value>()
+      for tag in @targets(site, given.size) {
+        @called.add(tag)
+        for i, values in given {
+          @learn(:variable(@program.functions[tag].parameters[i]), values)
+        }
+
+        output.add_all(@at(:returned(tag)))
+      }
+
+      output
+    }
+    :branch(condition, yes, no) => {
+      _ = @values(condition)
+      @values(yes).union(@values(no))
+    }
+    :block(statements, last) => {
+      for statement in statements {
+        match statement {
+          :bind(variable, value) => @learn(:variable(variable), @values(value))
+          :run(effect) => _ = @values(effect)
+        }
+      }
+
+      @values(last)
+    }
+  }
+}
+
+fn Model.primitive(edit self, op: Op, given: [Set<Value>]) -> Set<Value> {
+  match op {
+    :number(_) | :add | :subtract | :less => {}
+    :print => return given[0]
+    :select => return given[1].union(given[2])
+    :get(kind) => return @at(:cells(kind))
+    :cell(kind) => @learn(:cells(kind), given[0])
+    :set(kind) => @learn(:cells(kind), given[1])
+    :convert(from, to) => @learn(:cells(to), @at(:cells(from)))
+  }
+
+  Set()
+}
+
+fn Model.targets(self, site: resolve.Site, argument_count: Size) -> List<Size> {
+  indexes(@program.functions.size).filter(tag => {
+    @at(:callee(site)).has(:function(tag))
+      and @program.functions[tag].parameters.size == argument_count
+  })
+}
+
+fn indexes(count: Size) -> List<Size> { List.filled_by(count, i => i) }
+
+// Whether each call in `after` has the targets that the model gives its counterpart in `before`.
+fn Model.agrees(
+  self,
+  before: resolve.Expr<Op>,
+  after: target.Expr<Op>,
+  dispatchers: [target.Dispatcher],
+) -> Bool {
+  match (before, after) {
+    (:variable(_), :variable(_)) | (:function(_), :record(_, _)) => true
+    (:primitive(_, a), :primitive(_, b)) => @all_agree(a, b, dispatchers)
+    (:branch(a, b, c), :branch(x, y, z)) => @all_agree([a, b, c], [x, y, z], dispatchers)
+    (:block(a, last_a), :block(b, last_b)) => {
+      parts_a = a.map(each => match each {
+        :bind(_, part) | :run(part) => part
+      }) + [last_a]
+
+      parts_b = b.map(each => match each {
+        :bind(_, part) | :run(part) => part
+      }) + [last_b]
+
+      @all_agree(parts_a, parts_b, dispatchers)
+    }
+    (:call(site, callee, arguments), :call(call)) => {
+      tags = @targets(site, arguments.size)
+      has_targets = match call.target {
+        :nowhere => tags.is_empty()
+        :direct(tag) => tags == [tag]
+        :dispatcher(id) => tags.size > 1 and tags == dispatchers[id].cases
+      }
+
+      has_targets
+        and call.needs_check == (@at(:callee(site)).size > tags.size)
+        and @agrees(callee, call.record, dispatchers)
+        and @all_agree(arguments, call.arguments, dispatchers)
+    }
+    else => false
+  }
+}
+
+fn Model.all_agree(
+  self,
+  before: [resolve.Expr<Op>],
+  after: [target.Expr<Op>],
+  dispatchers: [target.Dispatcher],
+) -> Bool {
+  before.size == after.size
+    and indexes(before.size).all(i => @agrees(before[i], after[i], dispatchers))
+}
+
+test "each call has exactly the targets that a textbook analysis finds" (seed: u64) {
+  program = generate.program(seed)
+  resolved = resolve.resolve(program)
+  var model = Model { program: resolved }
+  model.settle()
+
+  rewritten = stored_functions.rewrite(program, lisp.routes)
+  expect model.agrees(resolved.main, rewritten.main, rewritten.dispatchers)
+  for tag, function in rewritten.functions {
+    expect (function.body is not none) == model.called.has(tag)
+    if function.body is some(after) and resolved.functions[tag].body is some(before) {
+      expect model.agrees(before, after, rewritten.dispatchers)
+    }
+  }
+}
