@@ -41,7 +41,7 @@ pub type To = returned | store(Text)
 
 // How many expressions may be nested inside each other, a limit that comes from the stack. A block
 // counts as one level, however many statements it has.
-pub const max_nesting = 2_000
+pub const max_nesting = 4_096
 
 pub type Problem =
   | unbound_variable(Text)

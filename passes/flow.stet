@@ -31,7 +31,7 @@ pub data Solution { values: List<Set<Value>>, is_called: List<Bool> }
 pub fn solve(graph: Graph) -> Solution {
   var network = Network {
     values: List.filled(graph.node_count, Set<Value>()),
-    successors: List.filled(graph.node_count, List<Node>()),
+    successors: List.filled(graph.node_count, Set<Node>()),
   }
 
   var is_called = List.filled(graph.functions.size, false)
@@ -57,7 +57,7 @@ pub fn solve(graph: Graph) -> Solution {
 // The edges that have been added so far, and the values that have come along them.
 type Network {
   values: List<Set<Value>>,
-  successors: List<List<Node>>,
+  successors: List<Set<Node>>,
   // Values that have reached a node, and haven't been sent on from it yet.
   pending: List<(Node, Value)> = [],
 }
@@ -67,11 +67,12 @@ fn Network.add(edit self, node: Node, value: Value) {
 }
 
 fn Network.forward(edit self, node: Node, value: Value) {
-  for i in 0..@successors[node].size { @add(@successors[node][i], value) }
+  for i in 0..@successors[node].size { @add(@successors[node].key_at(i), value) }
 }
 
 fn Network.connect(edit self, from: Node, to: Node) {
-  @successors[from].push(to)
+  // Many bodies may have the same edge, and sending a large set along it each time would be slow.
+  if not @successors[from].add(to) { return }
   for value in @values[from].keys() { @add(to, value) }
 }
 

@@ -66,6 +66,8 @@ type Resolver<P: Owned> {
 }
 
 fn Resolver.expression<P: Owned + Copy>(edit self, expr: source.Expr<P>) -> Expr<P> {
+  // allow(deep-input): programs in continuation-passing style are deep. A native stack was measured
+  // to hold five times this many levels, and test/large.stet tries each kind of nesting.
   max_depth max_nesting
 
   match expr {

@@ -1,0 +1,93 @@
+// Rewrites large programs of several shapes, checks the results and prints how long each took.
+import ../source { Expr, Function, Route, Statement, max_nesting }
+import ../stored_functions
+import ../target { Program }
+
+type Op = constant | keep | fetch
+
+fn routes(op: Op, _argument_count: Size) -> List<Route> {
+  match op {
+    :constant => []
+    :keep => [Route { from: :argument(0), to: :store("kept") }]
+    :fetch => [Route { from: :store("kept"), to: :returned }]
+  }
+}
+
+fn constant() -> Expr<Op> { :primitive(:constant, []) }
+fn call(name: Str, take argument: Expr<Op>) -> Expr<Op> { :call(:variable(name), [argument]) }
+fn function(take body: Expr<Op>) -> Function<Op> { Function { parameters: ["x"], body } }
+
+// Each function captures and calls the one before it.
+fn chain(count: Size) -> Expr<Op> {
+  var statements: List<Statement<Op>> = [:bind("f", :function(function(:variable("x"))))]
+  for _ in 1..count {
+    statements.push(:bind("f", :function(function(call("f", :variable("x"))))))
+  }
+
+  :block(statements, call("f", constant()))
+}
+
+// One recursive group, in which each function calls the next and only the last uses a variable.
+fn ring(count: Size) -> Expr<Op> {
+  members = List.filled_by(count, i => {
+    (
+      "f{i}",
+      function(call("f{(i + 1) % count}", :variable(if i == count - 1 { "y" } else { "x" }))),
+    )
+  })
+
+  :block([:bind("y", constant()), :recursive(members)], call("f0", constant()))
+}
+
+// Every function is kept in one store, and calls what's there.
+fn handlers(count: Size) -> Expr<Op> {
+  fire = Expr<Op>.call(:primitive(:fetch, []), [constant()])
+  :block(List.filled(count, :run(:primitive(:keep, [:function(function(fire))]))), fire)
+}
+
+// Every function reaches every other's parameter, and is called there. It's the worst case.
+fn tangle(count: Size) -> Expr<Op> {
+  fetch = Expr<Op>.primitive(:fetch, [])
+  keep = Statement<Op>.run(:primitive(:keep, [:function(function(call("x", :variable("x"))))]))
+  :block(List.filled(count, keep), :call(fetch, [fetch]))
+}
+
+fn nested(wrap: fn(take Expr<Op>) -> Expr<Op>) -> Expr<Op> {
+  var program = constant()
+  for _ in 1..max_nesting { program = wrap(program) }
+  program
+}
+
+fn timed(name: Str, program: Expr<Op>) -> Program<Op> {
+  start = Clock.monotonic()
+  rewritten = stored_functions.rewrite(program, routes)
+  Console.print("{name}: {Clock.monotonic() - start}")
+  rewritten
+}
+
+fn check(holds: Bool) {
+  if not holds { panic("the last result was wrong") }
+}
+
+fn has_one_dispatcher(program: Program<Op>, case_count: Size) -> Bool {
+  program.dispatchers is [only] and only.cases.size == case_count
+}
+
+fn main() {
+  chained = timed("a chain of 100,000", chain(100_000))
+  check(chained.dispatchers.is_empty() and chained.functions.all(each => each.body is not none))
+  check(timed("a ring of 100,000", ring(100_000)).functions.all(each => each.captures == [0]))
+  check(has_one_dispatcher(timed("100,000 handlers", handlers(100_000)), 100_000))
+  check(has_one_dispatcher(timed("a tangle of 300", tangle(300)), 300))
+
+  _ = timed("nested primitives", nested((take inner) => :primitive(:keep, [inner])))
+  _ = timed("nested literals", nested((take inner) => :function(function(inner))))
+  _ = timed("nested callees", nested((take inner) => :call(inner, [])))
+  _ = timed("nested arguments", nested((take inner) => :call(constant(), [inner])))
+  _ = timed("nested branches", nested((take inner) => :branch(constant(), constant(), inner)))
+  _ = timed("nested bindings", nested((take inner) => :block([:bind("x", inner)], :variable("x"))))
+  _ = timed(
+    "nested groups",
+    nested((take inner) => :block([:recursive([("f", function(inner))])], :variable("f"))),
+  )
+}
