@@ -1,4 +1,5 @@
 // Rewrites large programs of several shapes, checks the results and prints how long each took.
+import ../listing
 import ../source { Expr, Function, Route, Statement, max_nesting }
 import ../stored_functions
 import ../target { Program }
@@ -62,6 +63,7 @@ fn timed(name: Str, program: Expr<Op>) -> Program<Op> {
   start = Clock.monotonic()
   rewritten = stored_functions.rewrite(program, routes)
   Console.print("{name}: {Clock.monotonic() - start}")
+  check(listing.text(rewritten, op => op.name).contains("main = "))
   rewritten
 }
 

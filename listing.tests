@@ -1,0 +1,36 @@
+import ./stored_functions
+import ./tests/lisp
+
+test "a listing shows the variants, the dispatchers and each kind of expression" {
+  program = lisp.parse("""
+    (do (rec (sum (n k) (if n (sum (- n 1) (fn (rest) (k (+ n rest)))) (k 0))))
+        (fn () 1)
+        (7)
+        (sum 10 (fn (x) x)))
+    """)
+
+  listed = text(stored_functions.rewrite(program, lisp.routes), op => if op is :number(n) {
+    "{n}"
+  } else {
+    "{op}"
+  })
+
+  expect listed.lines() == [
+    "variant V0 = sum#0[]",
+    "variant V1 = #1[n, k: V1] | #3[]",
+    "variant V2 = #2[]",
+    "dispatcher D0 = #1 | #3",
+    "fn sum#0[](n.1, k.2) = \{",
+    "  let sum.0 = sum#0[]",
+    "  (if n.1 then sum#0(sum.0, subtract(n.1, 1), #1[n.1, k.2]) else D0(k.2, 0))",
+    "}",
+    "fn #1[n.1, k.2](rest.3) = D0(k.2, add(n.1, rest.3))",
+    "fn #3[](x.4) = x.4",
+    "main = \{",
+    "  let sum.0 = sum#0[]",
+    "  #2[]",
+    "  nowhere?(7)",
+    "  sum#0(sum.0, 10, #3[])",
+    "}",
+  ]
+}
