@@ -29,6 +29,8 @@ pub data Solution { values: List<Set<Value>>, is_called: List<Bool> }
 
 // Sends each value along each edge at most twice.
 pub fn solve(graph: Graph) -> Solution {
+  claim is_closed(graph, result)
+
   var network = Network {
     values: List.filled(graph.node_count, Set<Value>()),
     successors: List.filled(graph.node_count, Set<Node>()),
@@ -39,6 +41,23 @@ pub fn solve(graph: Graph) -> Solution {
   network.connect_all(graph.edges)
 
   while network.pending.pop() is some((node, value)) {
+    invariant is_called.size == graph.functions.size
+    invariant network.is_on_its_way()
+    invariant every seed in graph.seeds { holds(network.values, seed.0, seed.1) }
+    invariant network.has_edges(graph.edges)
+    invariant every tag, function in graph.functions {
+      if is_called[tag] { network.has_edges(function.edges) }
+    }
+
+    invariant every callee, call in graph.calls {
+      every tag, function in graph.functions {
+        if holds(network.values, callee, :function(tag)) and fits(call, function) {
+          network.pending.has((callee, :function(tag)))
+            or (is_called[tag] and network.has_link(call, function))
+        }
+      }
+    }
+
     network.forward(node, value)
     :function(tag) = value else continue
     call = graph.calls.get(node) else continue
@@ -63,24 +82,149 @@ type Network {
 }
 
 fn Network.add(edit self, node: Node, value: Value) {
+  claim grew(old self, self) and holds(@values, node, value)
+  claim identical(@successors, old @successors)
+
   if @values[node].add(value) { @pending.push((node, value)) }
 }
 
 fn Network.forward(edit self, node: Node, value: Value) {
-  for i in 0..@successors[node].size { @add(@successors[node].key_at(i), value) }
+  claim grew(old self, self) and identical(@successors, old @successors)
+  claim every to: Node {
+    if @has_edge(node, to) { holds(@values, to, value) }
+  }
+
+  successors = @successors[node].keys()
+  for at, to in successors {
+    invariant grew(old self, self) and identical(@successors, old @successors)
+    invariant every i in 0..at { holds(@values, successors[i], value) }
+
+    @add(to, value)
+  }
 }
 
 fn Network.connect(edit self, from: Node, to: Node) {
+  claim grew(old self, self) and @has_edge(from, to)
+
   // Many bodies may have the same edge, and sending a large set along it each time would be slow.
   if not @successors[from].add(to) { return }
-  for value in @values[from].keys() { @add(to, value) }
+  spec connected = self
+  arrived = @values[from].keys()
+  for at, value in arrived {
+    invariant grew(connected, self) and identical(@successors, connected.successors)
+    invariant every i in 0..at { holds(@values, to, arrived[i]) }
+
+    @add(to, value)
+  }
 }
 
 fn Network.connect_all(edit self, edges: [Edge]) {
-  for edge in edges { @connect(edge.from, edge.to) }
+  claim grew(old self, self) and @has_edges(edges)
+
+  for at, edge in edges {
+    invariant grew(old self, self) and @has_edges(edges[..at])
+
+    @connect(edge.from, edge.to)
+  }
 }
 
 fn Network.link(edit self, call: Call, function: Function) {
-  for i, argument in call.arguments { @connect(argument, function.parameters[i]) }
+  require function.parameters.size == call.arguments.size
+  claim grew(old self, self) and @has_link(call, function)
+
+  for at, argument in call.arguments {
+    invariant grew(old self, self)
+    invariant every i in 0..at { @has_edge(call.arguments[i], function.parameters[i]) }
+
+    @connect(argument, function.parameters[at])
+  }
+
   @connect(function.output, call.output)
+}
+
+// The claims above are written in terms of these definitions.
+
+// Whether a solution has followed every value everywhere that the graph can take it.
+pub spec fn is_closed(graph: Graph, solution: Solution) -> Bool {
+  (every seed in graph.seeds { holds(solution.values, seed.0, seed.1) })
+    and (every edge in graph.edges { carries(solution.values, edge.from, edge.to) })
+    and every callee, call in graph.calls {
+      every tag, function in graph.functions {
+        if holds(solution.values, callee, :function(tag)) and fits(call, function) {
+          solution.is_called.get(tag) == true and runs(solution.values, call, function)
+        }
+      }
+    }
+}
+
+spec fn runs(values: [Set<Value>], call: Call, function: Function) -> Bool {
+  fits(call, function)
+    and (every i, argument in call.arguments { carries(values, argument, function.parameters[i]) })
+    and (every edge in function.edges { carries(values, edge.from, edge.to) })
+    and carries(values, function.output, call.output)
+}
+
+pub spec fn fits(call: Call, function: Function) -> Bool {
+  call.arguments.size == function.parameters.size
+}
+
+pub spec fn holds(values: [Set<Value>], node: Node, value: Value) -> Bool {
+  node < values.size and values[node].has(value)
+}
+
+spec fn carries(values: [Set<Value>], from: Node, to: Node) -> Bool {
+  every value: Value {
+    if holds(values, from, value) { holds(values, to, value) }
+  }
+}
+
+spec fn Network.has_edge(self, from: Node, to: Node) -> Bool {
+  from < @successors.size and @successors[from].has(to)
+}
+
+spec fn Network.has_edges(self, edges: [Edge]) -> Bool {
+  every edge in edges { @has_edge(edge.from, edge.to) }
+}
+
+spec fn Network.has_link(self, call: Call, function: Function) -> Bool {
+  fits(call, function)
+    and (every i, argument in call.arguments { @has_edge(argument, function.parameters[i]) })
+    and @has_edge(function.output, call.output)
+}
+
+// Whether each value at the start of an edge has gone along it, or is waiting to.
+spec fn Network.is_served(self, from: Node, to: Node) -> Bool {
+  every value: Value {
+    if holds(@values, from, value) { holds(@values, to, value) or @pending.has((from, value)) }
+  }
+}
+
+spec fn Network.is_on_its_way(self) -> Bool {
+  every from: Node {
+    every to: Node {
+      if @has_edge(from, to) { @is_served(from, to) }
+    }
+  }
+}
+
+// Nothing was lost, each new value is pending, and each new edge is served.
+spec fn grew(before: Network, after: Network) -> Bool {
+  (every node: Node {
+    every value: Value {
+      (if holds(before.values, node, value) { holds(after.values, node, value) })
+        and (if before.pending.has((node, value)) { after.pending.has((node, value)) })
+        and if holds(after.values, node, value) {
+          holds(before.values, node, value) or after.pending.has((node, value))
+        }
+    }
+  })
+    and every from: Node {
+      every to: Node {
+        if before.has_edge(from, to) {
+          after.has_edge(from, to)
+        } else if after.has_edge(from, to) {
+          after.is_served(from, to)
+        }
+      }
+    }
 }
