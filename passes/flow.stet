@@ -3,6 +3,8 @@
 // and to the call's output. So a function that's never called sends nothing anywhere.
 import ../target { Tag }
 
+part flow_proof
+
 // A place that values can reach, such as a parameter.
 pub type Node = Size
 
@@ -29,7 +31,11 @@ pub data Solution { values: List<Set<Value>>, is_called: List<Bool> }
 
 // Sends each value along each edge at most twice.
 pub fn solve(graph: Graph) -> Solution {
+  // Nothing is missed, and nothing is there that could have been left out.
   claim is_closed(graph, result)
+  claim every other: Solution {
+    if is_closed(graph, other) { is_subset(result.values, other.values) }
+  }
 
   var network = Network {
     values: List.filled(graph.node_count, Set<Value>()),
@@ -37,26 +43,22 @@ pub fn solve(graph: Graph) -> Solution {
   }
 
   var is_called = List.filled(graph.functions.size, false)
-  for (node, value) in graph.seeds { network.add(node, value) }
+  spec empty = network
+  for at, (node, value) in graph.seeds {
+    invariant grew(empty, network) and network.is_needed(graph)
+    invariant every i in 0..at { holds(network.values, graph.seeds[i].0, graph.seeds[i].1) }
+
+    network.add(node, value)
+  }
+
   network.connect_all(graph.edges)
 
   while network.pending.pop() is some((node, value)) {
     invariant is_called.size == graph.functions.size
-    invariant network.is_on_its_way()
+    invariant network.is_on_its_way() and network.is_needed(graph)
     invariant every seed in graph.seeds { holds(network.values, seed.0, seed.1) }
     invariant network.has_edges(graph.edges)
-    invariant every tag, function in graph.functions {
-      if is_called[tag] { network.has_edges(function.edges) }
-    }
-
-    invariant every callee, call in graph.calls {
-      every tag, function in graph.functions {
-        if holds(network.values, callee, :function(tag)) and fits(call, function) {
-          network.pending.has((callee, :function(tag)))
-            or (is_called[tag] and network.has_link(call, function))
-        }
-      }
-    }
+    invariant network.has_bodies(graph, is_called) and network.has_links(graph, is_called)
 
     network.forward(node, value)
     :function(tag) = value else continue
@@ -82,21 +84,20 @@ type Network {
 }
 
 fn Network.add(edit self, node: Node, value: Value) {
-  claim grew(old self, self) and holds(@values, node, value)
-  claim identical(@successors, old @successors)
+  claim grew_by_value(old self, self, node, value) and holds(@values, node, value)
 
   if @values[node].add(value) { @pending.push((node, value)) }
 }
 
 fn Network.forward(edit self, node: Node, value: Value) {
-  claim grew(old self, self) and identical(@successors, old @successors)
+  claim grew_by_value(old self, self, node, value)
   claim every to: Node {
     if @has_edge(node, to) { holds(@values, to, value) }
   }
 
   successors = @successors[node].keys()
   for at, to in successors {
-    invariant grew(old self, self) and identical(@successors, old @successors)
+    invariant grew_by_value(old self, self, node, value)
     invariant every i in 0..at { holds(@values, successors[i], value) }
 
     @add(to, value)
@@ -104,14 +105,15 @@ fn Network.forward(edit self, node: Node, value: Value) {
 }
 
 fn Network.connect(edit self, from: Node, to: Node) {
-  claim grew(old self, self) and @has_edge(from, to)
+  claim grew_by_edge(old self, self, from, to) and @has_edge(from, to)
 
   // Many bodies may have the same edge, and sending a large set along it each time would be slow.
   if not @successors[from].add(to) { return }
   spec connected = self
   arrived = @values[from].keys()
   for at, value in arrived {
-    invariant grew(connected, self) and identical(@successors, connected.successors)
+    invariant grew_by_edge(connected, self, from, to)
+      and identical(@successors, connected.successors)
     invariant every i in 0..at { holds(@values, to, arrived[i]) }
 
     @add(to, value)
@@ -119,10 +121,10 @@ fn Network.connect(edit self, from: Node, to: Node) {
 }
 
 fn Network.connect_all(edit self, edges: [Edge]) {
-  claim grew(old self, self) and @has_edges(edges)
+  claim grew_by_edges(old self, self, edges) and @has_edges(edges)
 
   for at, edge in edges {
-    invariant grew(old self, self) and @has_edges(edges[..at])
+    invariant grew_by_edges(old self, self, edges) and @has_edges(edges[..at])
 
     @connect(edge.from, edge.to)
   }
@@ -130,10 +132,10 @@ fn Network.connect_all(edit self, edges: [Edge]) {
 
 fn Network.link(edit self, call: Call, function: Function) {
   require function.parameters.size == call.arguments.size
-  claim grew(old self, self) and @has_link(call, function)
+  claim grew_by_call(old self, self, call, function) and @has_link(call, function)
 
   for at, argument in call.arguments {
-    invariant grew(old self, self)
+    invariant grew_by_call(old self, self, call, function)
     invariant every i in 0..at { @has_edge(call.arguments[i], function.parameters[i]) }
 
     @connect(argument, function.parameters[at])
@@ -142,12 +144,12 @@ fn Network.link(edit self, call: Call, function: Function) {
   @connect(function.output, call.output)
 }
 
-// The claims above are written in terms of these definitions.
+// The claims of `solve` are written in terms of these definitions.
 
 // Whether a solution has followed every value everywhere that the graph can take it.
 pub spec fn is_closed(graph: Graph, solution: Solution) -> Bool {
   (every seed in graph.seeds { holds(solution.values, seed.0, seed.1) })
-    and (every edge in graph.edges { carries(solution.values, edge.from, edge.to) })
+    and carries_all(solution.values, graph.edges)
     and every callee, call in graph.calls {
       every tag, function in graph.functions {
         if holds(solution.values, callee, :function(tag)) and fits(call, function) {
@@ -160,7 +162,7 @@ pub spec fn is_closed(graph: Graph, solution: Solution) -> Bool {
 spec fn runs(values: [Set<Value>], call: Call, function: Function) -> Bool {
   fits(call, function)
     and (every i, argument in call.arguments { carries(values, argument, function.parameters[i]) })
-    and (every edge in function.edges { carries(values, edge.from, edge.to) })
+    and carries_all(values, function.edges)
     and carries(values, function.output, call.output)
 }
 
@@ -178,53 +180,14 @@ spec fn carries(values: [Set<Value>], from: Node, to: Node) -> Bool {
   }
 }
 
-spec fn Network.has_edge(self, from: Node, to: Node) -> Bool {
-  from < @successors.size and @successors[from].has(to)
+spec fn carries_all(values: [Set<Value>], edges: [Edge]) -> Bool {
+  every edge in edges { carries(values, edge.from, edge.to) }
 }
 
-spec fn Network.has_edges(self, edges: [Edge]) -> Bool {
-  every edge in edges { @has_edge(edge.from, edge.to) }
-}
-
-spec fn Network.has_link(self, call: Call, function: Function) -> Bool {
-  fits(call, function)
-    and (every i, argument in call.arguments { @has_edge(argument, function.parameters[i]) })
-    and @has_edge(function.output, call.output)
-}
-
-// Whether each value at the start of an edge has gone along it, or is waiting to.
-spec fn Network.is_served(self, from: Node, to: Node) -> Bool {
-  every value: Value {
-    if holds(@values, from, value) { holds(@values, to, value) or @pending.has((from, value)) }
-  }
-}
-
-spec fn Network.is_on_its_way(self) -> Bool {
-  every from: Node {
-    every to: Node {
-      if @has_edge(from, to) { @is_served(from, to) }
-    }
-  }
-}
-
-// Nothing was lost, each new value is pending, and each new edge is served.
-spec fn grew(before: Network, after: Network) -> Bool {
-  (every node: Node {
+pub spec fn is_subset(small: [Set<Value>], large: [Set<Value>]) -> Bool {
+  every node: Node {
     every value: Value {
-      (if holds(before.values, node, value) { holds(after.values, node, value) })
-        and (if before.pending.has((node, value)) { after.pending.has((node, value)) })
-        and if holds(after.values, node, value) {
-          holds(before.values, node, value) or after.pending.has((node, value))
-        }
+      if holds(small, node, value) { holds(large, node, value) }
     }
-  })
-    and every from: Node {
-      every to: Node {
-        if before.has_edge(from, to) {
-          after.has_edge(from, to)
-        } else if after.has_edge(from, to) {
-          after.is_served(from, to)
-        }
-      }
-    }
+  }
 }
