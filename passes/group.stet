@@ -14,25 +14,96 @@ pub data Groups {
 }
 
 pub fn group(values: [Set<Value>], tag_count: Size) -> Groups {
-  var together = UnionFind.new(), first_tags = List<Tag?>()
-  for arrivals in values {
-    var first: Tag? = none
-    for value in arrivals {
-      :function(tag) = value else continue
-      if first is some(other) { _ = together.union(other, tag) } else { first = tag }
+  claim result.variants.size == tag_count and is_partition(result)
+  claim result.held.size == values.size
+  claim every node, arrivals in values {
+    every tag in 0..tag_count {
+      if arrivals.has(:function(tag)) { result.held[node] == result.variants[tag] }
     }
-
-    first_tags.push(first)
   }
 
-  var groups = Groups {}, by_root = Map<Tag, VariantId>()
-  for tag, root in together.labels(tag_count) {
-    variant = by_root.get_or_insert(root, groups.members.size)
+  var together = UnionFind.new(), first_tags = List<Tag?>()
+  for at, arrivals in values {
+    invariant first_tags.size == at
+    invariant every node in 0..at { is_merged(together, values[node], first_tags[node]) }
+
+    first_tags.push(merge(edit together, arrivals))
+  }
+
+  var groups = number(together.labels(tag_count))
+  groups.held = first_tags.map(first => first.map(tag => groups.variants[tag]))
+  groups
+}
+
+// Puts all the tags that arrive in one set, and returns the first of them.
+fn merge(edit together: UnionFind, arrivals: Set<Value>) -> Tag? {
+  claim is_merged(together, arrivals, result)
+  claim stays_together(old together, together)
+
+  var first: Tag? = none
+  for value in arrivals {
+    invariant stays_together(old together, together)
+    invariant every tag: Tag {
+      if arrivals.has(:function(tag)) and not _rest.has(:function(tag)) {
+        first is some(other) and are_together(together, other, tag)
+      }
+    }
+
+    :function(tag) = value else continue
+    if first is some(other) { _ = together.union(other, tag) } else { first = tag }
+  }
+
+  first
+}
+
+// Makes a variant for each different label.
+fn number(labels: [Size]) -> Groups {
+  claim result.variants.size == labels.size and is_partition(result)
+  claim every a, first in labels {
+    every b, second in labels {
+      if first == second { result.variants[a] == result.variants[b] }
+    }
+  }
+
+  var groups = Groups {}, by_label = Map<Size, VariantId>()
+  for tag, label in labels {
+    invariant groups.variants.size == tag and is_partition(groups)
+    invariant every _, variant in by_label { variant < groups.members.size }
+    invariant every done in 0..tag { by_label.get(labels[done]) == groups.variants[done] }
+
+    variant = by_label.get_or_insert(label, groups.members.size)
     if variant == groups.members.size { groups.members.push([]) }
     groups.members[variant].push(tag)
     groups.variants.push(variant)
   }
 
-  groups.held = first_tags.map(first => first.map(tag => groups.variants[tag]))
   groups
+}
+
+// Whether each tag is listed once in its own variant, and in no other.
+pub spec fn is_partition(groups: Groups) -> Bool {
+  (every variant in groups.variants { variant < groups.members.size })
+    and every variant, tags in groups.members {
+      every tag: Tag {
+        tags.count_of(tag) == if groups.variants.get(tag) == variant { 1 } else { 0 }
+      }
+    }
+}
+
+spec fn are_together(together: UnionFind, a: Tag, b: Tag) -> Bool {
+  together.smallest_in_set(a) == together.smallest_in_set(b)
+}
+
+spec fn stays_together(before: UnionFind, after: UnionFind) -> Bool {
+  every a: Tag {
+    every b: Tag {
+      if are_together(before, a, b) { are_together(after, a, b) }
+    }
+  }
+}
+
+spec fn is_merged(together: UnionFind, arrivals: Set<Value>, first: Tag?) -> Bool {
+  every tag: Tag {
+    if arrivals.has(:function(tag)) { first is some(other) and are_together(together, other, tag) }
+  }
 }
