@@ -41,6 +41,7 @@ fn field_text(field: target.Variable) -> Text {
   if field.variant is some(id) { "{field.name}: V{id}" } else { field.name }
 }
 
+// allow(may-not-terminate): each call is on a part of the tree, whose depth `rewrite` has limited.
 fn Writer.expression(edit self, expr: Expr<P>, show: fn(P) -> Text) {
   match expr {
     :variable(id) => @out.add(@variable(id))

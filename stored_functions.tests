@@ -113,6 +113,18 @@ test "every literal has its own row in the table of origins" (seed: u64) {
   for tag, origin in program.origins { expect origin.label == "{tag}" }
 }
 
+test "a refusal says what's wrong, and where" {
+  missing = Invalid { problem: :missing_argument(0), inside: "1:5" }
+  expect rewrite(lisp.parse("(fn () (print))"), lisp.routes) fails Invalid {
+    problem: :missing_argument(0),
+    inside: "1:5",
+  }
+
+  expect "{missing}" == "a primitive has a route from argument 0, which it wasn't given, in 1:5"
+  expect "{Invalid { problem: :too_deep, inside: "" }}"
+    == "expressions are nested more than 4096 deep"
+}
+
 fn variant_tags(text: Str) -> Text {
   "{rewritten(text).variants.map(variant => variant.cases.map(case => case.tag))}"
 }

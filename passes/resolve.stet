@@ -65,9 +65,9 @@ type Resolver<P: Owned> {
   open: List<Uses> = [],
 }
 
+// allow(deep-input): programs in continuation-passing style are deep. A native stack was measured
+// to hold five times this many levels, and test/large.stet tries each kind of nesting.
 fn Resolver.expression<P: Owned + Copy>(edit self, expr: source.Expr<P>) -> Expr<P> {
-  // allow(deep-input): programs in continuation-passing style are deep. A native stack was measured
-  // to hold five times this many levels, and test/large.stet tries each kind of nesting.
   max_depth max_nesting
 
   match expr {
