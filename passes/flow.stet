@@ -54,7 +54,6 @@ pub fn solve(graph: Graph) -> Solution {
   network.connect_all(graph.edges)
 
   while network.pending.pop() is some((node, value)) {
-    invariant is_called.size == graph.functions.size
     invariant network.is_on_its_way() and network.is_needed(graph)
     invariant every seed in graph.seeds { holds(network.values, seed.0, seed.1) }
     invariant network.has_edges(graph.edges)
@@ -97,7 +96,6 @@ fn Network.forward(edit self, node: Node, value: Value) {
 
   successors = @successors[node].keys()
   for at, to in successors {
-    invariant grew_by_value(old self, self, node, value)
     invariant every i in 0..at { holds(@values, successors[i], value) }
 
     @add(to, value)
@@ -123,23 +121,14 @@ fn Network.connect(edit self, from: Node, to: Node) {
 fn Network.connect_all(edit self, edges: [Edge]) {
   claim grew_by_edges(old self, self, edges) and @has_edges(edges)
 
-  for at, edge in edges {
-    invariant grew_by_edges(old self, self, edges) and @has_edges(edges[..at])
-
-    @connect(edge.from, edge.to)
-  }
+  for edge in edges { @connect(edge.from, edge.to) }
 }
 
 fn Network.link(edit self, call: Call, function: Function) {
   require function.parameters.size == call.arguments.size
   claim grew_by_call(old self, self, call, function) and @has_link(call, function)
 
-  for at, argument in call.arguments {
-    invariant grew_by_call(old self, self, call, function)
-    invariant every i in 0..at { @has_edge(call.arguments[i], function.parameters[i]) }
-
-    @connect(argument, function.parameters[at])
-  }
+  for at, argument in call.arguments { @connect(argument, function.parameters[at]) }
 
   @connect(function.output, call.output)
 }

@@ -25,7 +25,6 @@ pub fn group(values: [Set<Value>], tag_count: Size) -> Groups {
   var together = UnionFind.new(), first_tags = List<Tag?>()
   for at, arrivals in values {
     invariant first_tags.size == at
-    invariant every node in 0..at { is_merged(together, values[node], first_tags[node]) }
 
     first_tags.push(merge(edit together, arrivals))
   }
@@ -42,7 +41,6 @@ fn merge(edit together: UnionFind, arrivals: Set<Value>) -> Tag? {
 
   var first: Tag? = none
   for value in arrivals {
-    invariant stays_together(old together, together)
     invariant every tag: Tag {
       if arrivals.has(:function(tag)) and not _rest.has(:function(tag)) {
         first is some(other) and are_together(together, other, tag)
@@ -68,7 +66,6 @@ fn number(labels: [Size]) -> Groups {
   var groups = Groups {}, by_label = Map<Size, VariantId>()
   for tag, label in labels {
     invariant groups.variants.size == tag and is_partition(groups)
-    invariant every _, variant in by_label { variant < groups.members.size }
     invariant every done in 0..tag { by_label.get(labels[done]) == groups.variants[done] }
 
     variant = by_label.get_or_insert(label, groups.members.size)
