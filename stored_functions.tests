@@ -76,6 +76,22 @@ test "a function that's stored later is still covered" {
     == "21"
 }
 
+test "each of the functions that a primitive was given can be called, however many there are" {
+  position = each(0..3)
+  items = "(list.a (fn () 0) (fn () 1) (fn () 2))"
+  expect ending("((get_or.a {items} {position} 9))") == "{position}"
+}
+
+test "a primitive can return either its argument or what's in a store" {
+  expect ending("((get_or.a (cell.a (fn () 1)) 0 (fn () 2)))") == "1"
+  expect ending("((get_or.a (cell.a (fn () 1)) 5 (fn () 2)))") == "2"
+}
+
+test "a primitive can both keep a function and return one" {
+  expect ending("(do (let c (cell.a (fn () 1))) (+ ((exchange.a c (fn () 20))) ((get.a c))))")
+    == "21"
+}
+
 test "a direct call still evaluates its callee, and before its arguments" {
   program = rewritten("((do 1 (fn (a b) 4)) 2 3)")
   expect program.main is :call(call) and call.target == :direct(0)

@@ -25,6 +25,72 @@ test "functions are followed along primitives' routes, and no others" {
   expect outcomes("(get.b (convert.a.b (cell.a (fn () 1))))") == "0."
 }
 
+// In this language, a primitive is just the list of its routes.
+type Routed = source.Expr<List<Route>>
+
+fn literal() -> Routed {
+  :function(source.Function { parameters: [], body: :primitive([], []) })
+}
+
+fn keep(store: Str, take value: Routed) -> source.Statement<List<Route>> {
+  :run(:primitive([Route { from: :argument(0), to: :store(store) }], [value]))
+}
+
+fn every_route() -> List<Route> {
+  starts: List<source.From> = [:argument(0), :argument(1), :store("a"), :store("b")]
+  ends: List<source.To> = [:returned, :store("a"), :store("b")]
+  starts.flat_map(from => ends.map(to => Route { from, to }))
+}
+
+// Runs one primitive, after putting tag 0 in store a and tag 1 in store b. Its arguments are tags 2
+// and 3. This gives what may then be returned, be in a, and be in b.
+fn after_routes(routes: List<Route>) -> List<Set<flow.Value>> {
+  program = Routed.block([keep("a", literal()), keep("b", literal())], :primitive(routes, [
+    literal(),
+    literal(),
+  ]))
+
+  traced = trace(resolve.resolve(program), (own, _) => own)
+  values = flow.solve(traced.graph).values
+  [values[traced.output], values[traced.stores["a"]], values[traced.stores["b"]]]
+}
+
+// The same, by taking each route again and again.
+fn after_routes_slowly(routes: [Route]) -> List<Set<flow.Value>> {
+  var ends: List<Set<flow.Value>> = [
+    Set.of([flow.Value.plain]),
+    Set.of([flow.Value.plain, :function(0)]),
+    Set.of([flow.Value.plain, :function(1)]),
+  ]
+
+  for _ in routes {
+    for route in routes {
+      sent = match route.from {
+        :argument(at) => Set.of([flow.Value.function(2 + at)])
+        :store(name) => copy ends[if name == "a" { 1 } else { 2 }]
+      }
+
+      match route.to {
+        :returned => ends[0].add_all(sent)
+        :store(name) => ends[if name == "a" { 1 } else { 2 }].add_all(sent)
+      }
+    }
+  }
+
+  ends
+}
+
+test "any three routes, in any order, carry what they should and nothing else" {
+  for first in every_route() {
+    for second in every_route() {
+      for third in every_route() {
+        routes: List<Route> = [first, second, third]
+        expect (routes, after_routes(routes)) == (routes, after_routes_slowly(routes))
+      }
+    }
+  }
+}
+
 test "nothing flows from a function that's never called, or through a call that doesn't fit" {
   expect outcomes("(do (let id (fn (x) x)) (fn () (id id)) (id 1))") == "."
   expect outcomes("(do (let c (cell.a 0)) (fn () (set.a c (fn () 1))) (get.a c))") == "."

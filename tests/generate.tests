@@ -50,10 +50,22 @@ fn Generator.expression(edit self, wanted: Type, scope: Scope, depth: Int) -> Ex
       @expression(wanted, scope, inner),
     ])
     3 => :primitive(:print, [@expression(wanted, scope, inner)])
-    4 => :primitive(:get("{wanted}"), [@expression(:cell(wanted), scope, inner)])
+    4 => @read_cell(wanted, scope, inner)
     5 => @block(wanted, scope, inner)
     6..=9 => @call(wanted, scope, inner)
     else => @literal(wanted, scope, depth)
+  }
+}
+
+fn Generator.read_cell(edit self, held: Type, scope: Scope, depth: Int) -> Expr<Op> {
+  cell = @expression(:cell(held), scope, depth)
+  match @rng.below(4) {
+    0 => :primitive(:get("{held}"), [cell])
+    1 => :primitive(:exchange("{held}"), [cell, @expression(held, scope, depth - 1)])
+    else => {
+      position = Expr<Op>.primitive(:number(@rng.below(3)), [])
+      :primitive(:get_or("{held}"), [cell, position, @expression(held, scope, depth - 1)])
+    }
   }
 }
 
@@ -88,6 +100,10 @@ fn Generator.literal(edit self, wanted: Type, scope: Scope, depth: Int) -> Expr<
     :cell(held) if @rng.below(4) == 0 => {
       spare = Expr<Op>.primitive(:cell("spare"), [@expression(held, scope, depth - 1)])
       :primitive(:convert("spare", "{held}"), [spare])
+    }
+    :cell(held) if @rng.below(3) == 0 => {
+      items = List.filled_by(@rng.between(1, 3), _ => @expression(held, scope, depth - 1))
+      :primitive(:list("{held}"), items)
     }
     :cell(held) => :primitive(:cell("{held}"), [@expression(held, scope, depth - 1)])
     :function(parameters, returned) => :function(@function(parameters, returned, scope, depth))

@@ -22,8 +22,14 @@ pub type Op =
   | set(Text)
   // Makes a cell of the second kind from one of the first.
   | convert(Text, Text)
+  // Makes a cell with any number of values. The operations above use the first of them.
+  | list(Text)
+  // Takes a cell, a position and a default, and returns the value there if there is one.
+  | get_or(Text)
+  // Sets a cell, and returns what it held before.
+  | exchange(Text)
 
-pub fn routes(op: Op, _argument_count: Size) -> List<Route> {
+pub fn routes(op: Op, argument_count: Size) -> List<Route> {
   match op {
     :number(_) | :add | :subtract | :less => []
     :print => [Route { from: :argument(0), to: :returned }]
@@ -35,6 +41,16 @@ pub fn routes(op: Op, _argument_count: Size) -> List<Route> {
     :get(kind) => [Route { from: :store(kind), to: :returned }]
     :set(kind) => [Route { from: :argument(1), to: :store(kind) }]
     :convert(from, to) => [Route { from: :store(from), to: :store(to) }]
+    :list(kind) =>
+      List.filled_by(argument_count, at => Route { from: :argument(at), to: :store(kind) })
+    :get_or(kind) => [
+      Route { from: :argument(2), to: :returned },
+      Route { from: :store(kind), to: :returned },
+    ]
+    :exchange(kind) => [
+      Route { from: :argument(1), to: :store(kind) },
+      Route { from: :store(kind), to: :returned },
+    ]
   }
 }
 
@@ -85,6 +101,9 @@ fn operation(name: Str) -> Op? {
     ["get", kind] => :get(kind)
     ["set", kind] => :set(kind)
     ["convert", from, to] => :convert(from, to)
+    ["list", kind] => :list(kind)
+    ["get_or", kind] => :get_or(kind)
+    ["exchange", kind] => :exchange(kind)
     else => none
   }
 }

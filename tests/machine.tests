@@ -8,7 +8,7 @@ pub type Stop = bad_call | bad_primitive | out_of_calls
 pub data Run { steps: List<Text>, ending: Text }
 
 pub data Machine<F: Owned> {
-  cells: List<Value<F>> = [],
+  cells: List<List<Value<F>>> = [],
   steps: List<Text> = [],
   calls_left: Int = 300,
 }
@@ -38,18 +38,23 @@ pub fn Machine.apply<F: Owned + Copy>(edit self, op: Op, arguments: [Value<F>]) 
     (:less, [:number(a), :number(b)]) => :number(Int(a < b))
     (:print, [value]) => value
     (:select, [condition, a, b]) => if condition.is_true() { a } else { b }
-    (:cell(kind), [value]) => @new_cell(kind, value)
-    (:get(wanted), [:cell(kind, at)]) if kind == wanted => @cells[at]
+    (:cell(kind), [value]) => @new_cell(kind, [value])
+    (:get(wanted), [:cell(kind, at)]) if kind == wanted => @cells[at][0]
     (:set(wanted), [:cell(kind, at), value]) if kind == wanted => {
-      @cells[at] = value
+      @cells[at][0] = value
       :number(0)
     }
     (:convert(from, to), [:cell(kind, at)]) if kind == from => @new_cell(to, @cells[at])
+    (:list(kind), [_, ..]) => @new_cell(kind, arguments)
+    (:get_or(wanted), [:cell(kind, at), :number(position), other]) if kind == wanted =>
+      @cells[at].get(position) else other
+    (:exchange(wanted), [:cell(kind, at), value]) if kind == wanted =>
+      replace(edit @cells[at][0], value)
     else => fail Stop.bad_primitive
   }
 }
 
-fn Machine.new_cell(edit self, kind: Str, take value: Value<F>) -> Value<F> {
-  @cells.push(value)
+fn Machine.new_cell(edit self, kind: Str, take values: List<Value<F>>) -> Value<F> {
+  @cells.push(values)
   :cell(kind, @cells.size - 1)
 }

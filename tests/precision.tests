@@ -81,6 +81,12 @@ fn Model.primitive(edit self, op: Op, given: [Set<Value>]) -> Set<Value> {
     :cell(kind) => @learn(:cells(kind), given[0])
     :set(kind) => @learn(:cells(kind), given[1])
     :convert(from, to) => @learn(:cells(to), @at(:cells(from)))
+    :list(kind) => for item in given { @learn(:cells(kind), item) }
+    :get_or(kind) => return @at(:cells(kind)).union(given[2])
+    :exchange(kind) => {
+      @learn(:cells(kind), given[1])
+      return @at(:cells(kind))
+    }
   }
 
   Set()
