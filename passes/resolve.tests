@@ -34,6 +34,11 @@ test "an origin has the literal's label, name and parent" {
   ]
 }
 
+test "an origin's parent is the nearest literal that hasn't ended" {
+  program = resolve(parse("(fn () (do (fn () (do (rec (f () (fn () 1))) 2)) (fn () 3)))"))
+  expect program.functions.map(each => each.origin.parent) == [none, 0, 1, 2, 0]
+}
+
 fn refusal(text: Str) -> Text {
   program = parse(text)
   _ = resolve(program) catch e { return "{e}" }
@@ -45,6 +50,8 @@ test refusal {
   "(do (do (let x 1) x) x)"        => "the variable x isn't bound"
   "(do (fn (x) x) x)"              => "the variable x isn't bound"
   "(do (let f (fn () (f))) 1)"     => "the variable f isn't bound, in 1:16"
+  "(fn () (fn () x))"              => "the variable x isn't bound, in 1:12"
+  "(fn () (do (fn () 1) x))"       => "the variable x isn't bound, in 1:5"
   "(fn (x y x) 1)"                 => "the name x is declared twice, in 1:5"
   "(do (rec (f () 1) (f () 2)) 1)" => "the name f is declared twice"
   "(do (do (rec (f () 1)) 1) f)"   => "the variable f isn't bound"

@@ -106,3 +106,10 @@ test "a route from an argument that isn't there is refused" {
   program = resolve.resolve(lisp.parse("(fn (c) (set.a c))"))
   expect trace(program, lisp.routes) fails Invalid { problem: :missing_argument(1), inside: "1:5" }
 }
+
+test "a refusal names the nearest literal, if there is one" {
+  nested = resolve.resolve(lisp.parse("(fn () (fn () (print)))"))
+  expect trace(nested, lisp.routes) fails Invalid { inside: "1:12", .. }
+  outside = resolve.resolve(lisp.parse("(do (fn () 1) (print))"))
+  expect trace(outside, lisp.routes) fails Invalid { inside: none, .. }
+}
