@@ -28,6 +28,6 @@ pub fn rewrite<P: Owned + Copy>(
   traced = trace.trace(resolved, routes)
   solution = flow.solve(traced.graph)
   plans = plan.plan(traced.graph, solution)
-  groups = group.group(solution.values, resolved.functions.size)
+  groups = group.group(solution.values, traced.places, resolved.functions.size)
   emit.emit(resolved, traced, solution.is_called, plans, groups)
 }

@@ -156,6 +156,22 @@ test "tags share a variant only if they can reach the same place, or are linked 
     == "[[0], [1], [2]]"
 }
 
+test "tags don't meet by being passed to different calls that go nowhere" {
+  expect variant_tags("""
+    (do (let hook (cell.a 0)) (let a (fn () 1)) (let b (fn (x) x))
+        (if (get.a hook) ((get.a hook) a) 0)
+        (if (get.a hook) ((get.a hook) b) 0)
+        (+ (a) (b 2)))
+    """)
+    == "[[0], [1]]"
+
+  expect variant_tags("(do (1 (fn () 1)) (2 (fn () 2)))") == "[[0], [1]]"
+  expect variant_tags("(do (let f (fn () 0)) (f (fn () 1)) (f (fn () 2)))") == "[[0], [1], [2]]"
+
+  // Here they do meet, in the parameter.
+  expect variant_tags("(do (let f (fn (x) 0)) (f (fn () 1)) (f (fn () 2)))") == "[[0], [1, 2]]"
+}
+
 test "a case's fields have the captures' names and variants" {
   program =
     rewritten("(do (rec (sum (n k) (sum n (fn (rest) (k (+ n rest)))))) (sum 1 (fn (x) x)))")

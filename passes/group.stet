@@ -1,7 +1,7 @@
 // Sorts the tags into variants. A place in a typed target has one type, so tags that can reach the
 // same place share a variant. Any others are kept apart.
 import graph { UnionFind }
-import ./flow { Value }
+import ./flow { Node, Value }
 import ../target { Tag, VariantId }
 
 pub data Groups {
@@ -9,25 +9,21 @@ pub data Groups {
   members: List<List<Tag>> = [],
   // By tag.
   variants: List<VariantId> = [],
-  // By node. It's none where no function can arrive.
+  // By node. It's none where no function can arrive, and for a node that isn't a place.
   held: List<VariantId?> = [],
 }
 
-pub fn group(values: [Set<Value>], tag_count: Size) -> Groups {
+pub fn group(values: [Set<Value>], places: [Node], tag_count: Size) -> Groups {
   claim result.variants.size == tag_count and is_partition(result)
   claim result.held.size == values.size
-  claim every node, arrivals in values {
+  claim every node in places {
     every tag in 0..tag_count {
-      if arrivals.has(:function(tag)) { result.held[node] == result.variants[tag] }
+      if flow.holds(values, node, :function(tag)) { result.held[node] == result.variants[tag] }
     }
   }
 
-  var together = UnionFind.new(), first_tags = List<Tag?>()
-  for at, arrivals in values {
-    invariant first_tags.size == at
-
-    first_tags.push(merge(edit together, arrivals))
-  }
+  var together = UnionFind.new(), first_tags = List<Tag?>.filled(values.size, none)
+  for node in places { first_tags[node] = merge(edit together, values[node]) }
 
   var groups = number(together.labels(tag_count))
   groups.held = first_tags.map(first => first.map(tag => groups.variants[tag]))

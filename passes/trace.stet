@@ -16,6 +16,8 @@ pub data Traced {
   stores: Map<Text, Node> = Map(),
   // The value of the whole program.
   output: Node = 0,
+  // The nodes that stand for a variable, a store or an expression, and so need a type.
+  places: List<Node> = [],
 }
 
 pub fn trace<P: Owned>(program: resolve.Program<P>, routes: fn(P, Size) -> List<Route>) -> Traced
@@ -111,8 +113,10 @@ fn Tracer.primitive(edit self, routes: [Route], arguments: [Node]) -> Node {
 fn Tracer.call(edit self, site: resolve.Site, callee: Node, arguments: [Node]) -> Node {
   key = (callee, Size(arguments.size))
   if not @shared_calls.has(key) {
-    node = @new_node()
-    call = flow.Call { arguments: arguments.map(_ => @new_node()), output: @new_node() }
+    node = @new_place()
+
+    // The arguments of different sites only meet in a parameter, and there may be none.
+    call = flow.Call { arguments: arguments.map(_ => @new_node()), output: @new_place() }
     @traced.graph.calls[node] = call
     @shared_calls[key] = node
   }
@@ -129,7 +133,7 @@ fn Tracer.call(edit self, site: resolve.Site, callee: Node, arguments: [Node]) -
 
 fn Tracer.join(edit self, a: Node, b: Node) -> Node {
   if a == b { return a }
-  joined = @new_node()
+  joined = @new_place()
   @add_edge(a, joined)
   @add_edge(b, joined)
   joined
@@ -142,14 +146,20 @@ fn Tracer.store(edit self, name: Str) -> Node {
 }
 
 fn Tracer.new_parameter(edit self, variable: VariableId) -> Node {
-  node = @new_node()
+  node = @new_place()
   @traced.variables[variable] = node
   node
 }
 
 fn Tracer.seeded(edit self, value: flow.Value) -> Node {
-  node = @new_node()
+  node = @new_place()
   @traced.graph.seeds.push((node, value))
+  node
+}
+
+fn Tracer.new_place(edit self) -> Node {
+  node = @new_node()
+  @traced.places.push(node)
   node
 }
 

@@ -134,6 +134,11 @@ fn Generator.block(edit self, wanted: Type, scope: Scope, depth: Int) -> Expr<Op
 fn Generator.statement(edit self, edit scope: Scope, depth: Int) -> Statement<Op> {
   type_of = @any_type()
   match @rng.below(6) {
+    0 if @rng.below(3) == 0 => {
+      // Calls a hook if it's been set, which it hasn't. So the call goes nowhere, and never runs.
+      hook = Expr<Op>.primitive(:number(0), [])
+      :run(:branch(hook, :call(hook, [@expression(type_of, scope, depth - 1)]), hook))
+    }
     0 => :run(@call(:number, scope, depth))
     1 => {
       held = @rng.choice(scope.filter_map(entry => if entry.1 is :cell(each) {

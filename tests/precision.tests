@@ -1,5 +1,6 @@
-// Compares each call's targets with those of a textbook 0-CFA, which has no graph and shares
-// nothing. It walks every body that's been called, again and again, until it learns nothing new.
+// Compares the calls' targets and the variants with those of a textbook 0-CFA, which has no graph
+// and shares nothing. It walks every body that's been called, again and again, until it learns
+// nothing new.
 import ./generate
 import ./lisp { Op }
 import ../passes/flow { Value }
@@ -13,11 +14,14 @@ type Model {
   program: read resolve.Program<Op>,
   known: Map<Place, Set<Value>> = Map(),
   called: Set<Size> = Set(),
+  // What each expression was found to give, in the latest round.
+  given: List<Set<Value>> = [],
 }
 
 fn Model.settle(edit self) {
   loop {
     before = (copy @known, copy @called)
+    @given.clear()
     _ = @values(copy @program.main)
     for tag in @called.keys() {
       body = copy @program.functions[tag].body else panic("a resolved function has a body")
@@ -35,6 +39,12 @@ fn Model.learn(edit self, place: Place, values: Set<Value>) {
 fn Model.at(self, place: Place) -> Set<Value> { @known.get(place) else Set() }
 
 fn Model.values(edit self, expr: resolve.Expr<Op>) -> Set<Value> {
+  values = @evaluate(expr)
+  @given.push(values)
+  values
+}
+
+fn Model.evaluate(edit self, expr: resolve.Expr<Op>) -> Set<Value> {
   match expr {
     :variable(variable) => @at(:variable(variable))
     :function(tag) => Set.of([Value.function(tag)])
@@ -164,4 +174,30 @@ test "each call has exactly the targets that a textbook analysis finds" (seed: u
       expect model.agrees(before, after, rewritten.dispatchers)
     }
   }
+}
+
+fn tags_in(values: Set<Value>) -> List<Size> {
+  values.filter_map(value => if value is :function(tag) { tag } else { none })
+}
+
+// Starts with each tag alone, and joins those that one variable, store or expression can have.
+fn Model.variants(self) -> List<List<Size>> {
+  var labels = indexes(@program.functions.size)
+  for values in @known.values() + @given {
+    joined = tags_in(values).map(tag => labels[tag])
+    lowest = joined.min() else continue
+    labels = labels.map(label => if joined.has(label) { lowest } else { label })
+  }
+
+  Set.of(labels).map(label => indexes(labels.size).filter(tag => labels[tag] == label))
+}
+
+test "tags share a variant just when a textbook analysis finds that they must" (seed: u64) {
+  program = generate.program(seed)
+  resolved = resolve.resolve(program)
+  var model = Model { program: resolved }
+  model.settle()
+
+  variants = stored_functions.rewrite(program, lisp.routes).variants
+  expect variants.map(variant => variant.cases.map(case => case.tag)) == model.variants()
 }
