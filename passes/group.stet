@@ -16,14 +16,25 @@ pub data Groups {
 pub fn group(values: [Set<Value>], places: [Node], tag_count: Size) -> Groups {
   claim result.variants.size == tag_count and is_partition(result)
   claim result.held.size == values.size
-  claim every node in places {
-    every tag in 0..tag_count {
-      if flow.holds(values, node, :function(tag)) { result.held[node] == result.variants[tag] }
-    }
-  }
+  claim every node in places { is_held(result, values, node) }
+  claim is_finest(result.variants, values, places)
 
   var together = UnionFind.new(), first_tags = List<Tag?>.filled(values.size, none)
-  for node in places { first_tags[node] = merge(edit together, values[node]) }
+  for at, node in places {
+    invariant every done in places[..at] {
+      done < values.size and is_merged(together, values[done], first_tags[done])
+    }
+
+    invariant every i, first in first_tags {
+      if first is some(tag) { flow.holds(values, i, :function(tag)) }
+    }
+
+    invariant every other: List<VariantId> {
+      if keeps_together(other, values, places) { is_finer(together, other) }
+    }
+
+    first_tags[node] = merge(edit together, values[node])
+  }
 
   var groups = number(together.labels(tag_count))
   groups.held = first_tags.map(first => first.map(tag => groups.variants[tag]))
@@ -33,7 +44,13 @@ pub fn group(values: [Set<Value>], places: [Node], tag_count: Size) -> Groups {
 // Puts all the tags that arrive in one set, and returns the first of them.
 fn merge(edit together: UnionFind, arrivals: Set<Value>) -> Tag? {
   claim is_merged(together, arrivals, result)
+  claim if result is some(tag) { arrivals.has(:function(tag)) }
   claim stays_together(old together, together)
+  claim every other: List<VariantId> {
+    if is_finer(old together, other) and has_one_variant(other, arrivals) {
+      is_finer(together, other)
+    }
+  }
 
   var first: Tag? = none
   for value in arrivals {
@@ -55,7 +72,7 @@ fn number(labels: [Size]) -> Groups {
   claim result.variants.size == labels.size and is_partition(result)
   claim every a, first in labels {
     every b, second in labels {
-      if first == second { result.variants[a] == result.variants[b] }
+      (first == second) == (result.variants[a] == result.variants[b])
     }
   }
 
@@ -63,6 +80,9 @@ fn number(labels: [Size]) -> Groups {
   for tag, label in labels {
     invariant groups.variants.size == tag and is_partition(groups)
     invariant every done in 0..tag { by_label.get(labels[done]) == groups.variants[done] }
+    invariant every a, first in by_label {
+      first < groups.members.size and every b, second in by_label { a == b or first != second }
+    }
 
     variant = by_label.get_or_insert(label, groups.members.size)
     if variant == groups.members.size { groups.members.push([]) }
@@ -73,14 +93,63 @@ fn number(labels: [Size]) -> Groups {
   groups
 }
 
-// Whether each tag is listed once in its own variant, and in no other.
+// Whether each tag is listed once in its own variant and in no other, and no variant is empty.
 pub spec fn is_partition(groups: Groups) -> Bool {
   (every variant in groups.variants { variant < groups.members.size })
     and every variant, tags in groups.members {
-      every tag: Tag {
+      tags.size > 0 and every tag: Tag {
         tags.count_of(tag) == if groups.variants.get(tag) == variant { 1 } else { 0 }
       }
     }
+}
+
+// Whether a node has the variant of each tag that reaches it, and has none if no tag does.
+pub spec fn is_held(groups: Groups, values: [Set<Value>], node: Node) -> Bool {
+  node < groups.held.size
+    and (every tag, variant in groups.variants {
+      if flow.holds(values, node, :function(tag)) { groups.held[node] == variant }
+    })
+    and if groups.held[node] is not none {
+      any tag: Tag { flow.holds(values, node, :function(tag)) }
+    }
+}
+
+// Whether two tags share a variant only if they would in every other choice of variants that gave
+// each place just one.
+pub spec fn is_finest(variants: [VariantId], values: [Set<Value>], places: [Node]) -> Bool {
+  every other: List<VariantId> {
+    if keeps_together(other, values, places) {
+      every a, first in variants {
+        every b, second in variants {
+          if first == second { other.get(a) == other.get(b) }
+        }
+      }
+    }
+  }
+}
+
+spec fn keeps_together(variants: [VariantId], values: [Set<Value>], places: [Node]) -> Bool {
+  every node in places {
+    node < values.size and has_one_variant(variants, values[node])
+  }
+}
+
+spec fn has_one_variant(variants: [VariantId], arrivals: Set<Value>) -> Bool {
+  every a: Tag {
+    every b: Tag {
+      if arrivals.has(:function(a)) and arrivals.has(:function(b)) {
+        variants.get(a) == variants.get(b)
+      }
+    }
+  }
+}
+
+spec fn is_finer(together: UnionFind, variants: [VariantId]) -> Bool {
+  every a: Tag {
+    every b: Tag {
+      if are_together(together, a, b) { variants.get(a) == variants.get(b) }
+    }
+  }
 }
 
 spec fn are_together(together: UnionFind, a: Tag, b: Tag) -> Bool {
