@@ -37,6 +37,10 @@ pub fn solve(graph: Graph) -> Solution {
     if is_closed(graph, other) { is_subset(result.values, other.values) }
   }
 
+  // The same goes for the functions that are marked as called.
+  claim follows_bodies(graph, result)
+  claim marks_only_called(graph, result.is_called)
+
   var network = Network {
     values: List.filled(graph.node_count, Set<Value>()),
     successors: List.filled(graph.node_count, Set<Node>()),
@@ -58,6 +62,7 @@ pub fn solve(graph: Graph) -> Solution {
     invariant every seed in graph.seeds { holds(network.values, seed.0, seed.1) }
     invariant network.has_edges(graph.edges)
     invariant network.has_bodies(graph, is_called) and network.has_links(graph, is_called)
+    invariant marks_only_called(graph, is_called)
 
     network.forward(node, value)
     :function(tag) = value else continue
@@ -146,6 +151,20 @@ pub spec fn is_closed(graph: Graph, solution: Solution) -> Bool {
         }
       }
     }
+}
+
+pub spec fn follows_bodies(graph: Graph, solution: Solution) -> Bool {
+  every tag, function in graph.functions {
+    if solution.is_called.get(tag) == true { carries_all(solution.values, function.edges) }
+  }
+}
+
+spec fn marks_only_called(graph: Graph, is_called: [Bool]) -> Bool {
+  every other: Solution {
+    every tag, is_marked in is_called {
+      if is_marked and is_closed(graph, other) { other.is_called.get(tag) == true }
+    }
+  }
 }
 
 spec fn runs(values: [Set<Value>], call: Call, function: Function) -> Bool {
