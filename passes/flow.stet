@@ -182,13 +182,13 @@ pub spec fn holds(values: [Set<Value>], node: Node, value: Value) -> Bool {
   node < values.size and values[node].has(value)
 }
 
-spec fn carries(values: [Set<Value>], from: Node, to: Node) -> Bool {
+pub spec fn carries(values: [Set<Value>], from: Node, to: Node) -> Bool {
   every value: Value {
     if holds(values, from, value) { holds(values, to, value) }
   }
 }
 
-spec fn carries_all(values: [Set<Value>], edges: [Edge]) -> Bool {
+pub spec fn carries_all(values: [Set<Value>], edges: [Edge]) -> Bool {
   every edge in edges { carries(values, edge.from, edge.to) }
 }
 

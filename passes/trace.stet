@@ -2,17 +2,20 @@
 //
 // An expression whose values are exactly another's shares that one's node. That loses nothing, and
 // it means that a thousand calls of what's in one store are analyzed once.
-import ./flow { Edge, Node }
-import ./resolve { Expr }
+import ./flow { Edge, Node, Value }
+import ./found { Found }
+import ./resolve { Expr, Site }
 import ../source { Invalid, Route }
 import ../target { Tag, VariableId }
+
+part trace_proof
 
 // The graph, and the node for each part of the program.
 pub data Traced {
   graph: flow.Graph = flow.Graph {},
   variables: Map<VariableId, Node> = Map(),
   // Each is a key of the graph's calls.
-  sites: Map<resolve.Site, Node> = Map(),
+  sites: Map<Site, Node> = Map(),
   stores: Map<Text, Node> = Map(),
   // The value of the whole program.
   output: Node = 0,
@@ -22,32 +25,57 @@ pub data Traced {
 
 pub fn trace<P: Owned>(program: resolve.Program<P>, routes: fn(P, Size) -> List<Route>) -> Traced
     fails Invalid {
-  var tracer = Tracer {}
-  _ = tracer.seeded(:plain)
-  for tag in 0..program.functions.size { _ = tracer.seeded(:function(tag)) }
-  tracer.traced.output = tracer.expression(program.main, routes)
-  tracer.traced.graph.edges = replace(edit tracer.edges, [])
+  // Any solution that misses nothing in the graph misses nothing in the program.
+  claim every found: Found {
+    if succeeds and identical(found.traced, result) and found.is_solved() {
+      found.follows_program(program, routes)
+    }
+  }
+
+  claim if succeeds { result.lists_places() }
+
+  var tracer = Tracer.new(program.functions.size)
+  tracer.main(program.main, routes)
 
   // A literal comes after those around it, so the variables that it captures already have nodes.
-  for function in program.functions {
-    tracer.inside = function.origin.label
-    parameters = function.parameters.map(parameter => tracer.new_parameter(parameter))
-    body = function.body else panic("a resolved function has a body")
-    output = tracer.expression(body, routes)
-    edges = replace(edit tracer.edges, [])
-    tracer.traced.graph.functions.push(flow.Function { parameters, output, edges })
+  for tag, function in program.functions {
+    invariant tracer.is_valid()
+      and tracer.traced.lists_outputs()
+      and tracer.traced.graph.functions.size == tag
+    invariant every found: Found {
+      if continues(found, tracer.traced) {
+        found.gives(program.main, tracer.traced.output, routes) and every done in 0..tag {
+          found.follows_function(done, program.functions[done], routes)
+        }
+      }
+    }
+
+    tracer.function(function, routes)
   }
 
   tracer.traced
 }
 
-// The first nodes hold one value each, and no edge leads to them.
-const plain_node: Node = 0
+// Whether each node that the result will give a variant to is a place, and so is each callee.
+pub spec fn Traced.lists_places(self) -> Bool {
+  @lists_outputs()
+    and (every _, node in @variables { @places.has(node) })
+    and (every _, node in @stores { @places.has(node) })
+    and every node, _ in @graph.calls { @places.has(node) }
+}
 
-fn literal_node(tag: Tag) -> Node { tag + 1 }
+spec fn Traced.lists_outputs(self) -> Bool {
+  @places.has(@output) and every function in @graph.functions { @places.has(function.output) }
+}
+
+// The first nodes hold one value each, and no edge leads to them. This one has plain data, and the
+// literals' follow it.
+const plain_node: Node = 0
 
 type Tracer {
   traced: Traced = Traced {},
+  // By tag.
+  literals: List<Node> = [],
   // The edges and the label of the body that's being traced.
   edges: List<Edge> = [],
   inside: Text? = none,
@@ -55,74 +83,198 @@ type Tracer {
   shared_calls: Map<(Node, Size), Node> = Map(),
 }
 
+fn Tracer.new(function_count: Size) -> Tracer {
+  claim result.is_valid() and result.traced.graph.functions.is_empty()
+
+  var tracer = Tracer {}
+  _ = tracer.seeded(:plain)
+  for tag in 0..function_count {
+    invariant tracer.is_valid() and tracer.literals.size == tag
+
+    tracer.literals.push(tracer.seeded(:function(tag)))
+  }
+
+  tracer
+}
+
+fn Tracer.main<P: Owned>(edit self, main: Expr<P>, routes: fn(P, Size) -> List<Route>) {
+  proved require @is_valid() and @traced.graph.functions.is_empty()
+  claim if succeeds {
+    @is_valid() and @traced.lists_outputs() and @traced.graph.functions.is_empty()
+  }
+
+  claim every found: Found {
+    if succeeds and continues(found, @traced) { found.gives(main, @traced.output, routes) }
+  }
+
+  output = @expression(main, routes)
+  spec traced = self
+  @traced.output = output
+  @traced.graph.edges.append(replace(edit @edges, []))
+  prove every found: Found {
+    if continues(found, @traced) { traced.leads_to(found) }
+  }
+}
+
+fn Tracer.function<P: Owned>(
+  edit self,
+  function: resolve.Function<P>,
+  routes: fn(P, Size) -> List<Route>,
+) {
+  spec tag = old @traced.graph.functions.size
+
+  proved require @is_valid() and @traced.lists_outputs()
+  claim if succeeds {
+    @is_valid()
+      and @traced.lists_outputs()
+      and @traced.graph.functions.size == tag + 1
+      and @traced.output == old @traced.output
+  }
+
+  claim every found: Found {
+    if succeeds and continues(found, @traced) {
+      continues(found, old @traced) and found.follows_function(tag, function, routes)
+    }
+  }
+
+  @inside = function.origin.label
+  parameters = @new_parameters(function.parameters)
+  body = function.body else panic("a resolved function has a body")
+  output = @expression(body, routes)
+  spec traced = self
+  edges = replace(edit @edges, [])
+  @traced.graph.functions.push(flow.Function { parameters, output, edges })
+  prove every found: Found {
+    if continues(found, @traced) and found.is_called(tag) { traced.leads_to(found) }
+  }
+}
+
 fn Tracer.expression<P: Owned>(
   edit self,
   expr: Expr<P>,
   routes: fn(P, Size) -> List<Route>,
 ) -> Node {
+  proved require @is_valid()
+  claim if succeeds { grew(old self, self) and @traced.places.has(result) }
+  claim if succeeds { @has_traced(expr, result, routes) }
+
   match expr {
     :variable(variable) => @traced.variables[variable]
     :primitive(primitive, arguments) => {
-      nodes = arguments.map(argument => @expression(argument, routes))
+      nodes = @expressions(arguments, routes)
       @primitive(routes(primitive, arguments.size), nodes)
     }
-    :function(tag) => literal_node(tag)
+    :function(tag) => @literals[tag]
     :call(site, callee, arguments) => {
       called = @expression(callee, routes)
-      @call(site, called, arguments.map(argument => @expression(argument, routes)))
+      @call(site, called, @expressions(arguments, routes))
     }
     :branch(condition, yes, no) => {
       _ = @expression(condition, routes)
       @join(@expression(yes, routes), @expression(no, routes))
     }
     :block(statements, last) => {
-      for statement in statements {
-        match statement {
-          :bind(variable, value) => @traced.variables[variable] = @expression(value, routes)
-          :run(effect) => _ = @expression(effect, routes)
-        }
-      }
-
+      @statements(statements, routes)
       @expression(last, routes)
     }
   }
 }
 
-fn Tracer.primitive(edit self, routes: [Route], arguments: [Node]) -> Node {
-  var output = plain_node
-  for route in routes {
-    from = match route.from {
-      :argument(at) => arguments.get(at)
-        else fail Invalid { problem: :missing_argument(at), inside: @inside }
-      :store(name) => @store(name)
-    }
+fn Tracer.expressions<P: Owned>(
+  edit self,
+  exprs: [Expr<P>],
+  routes: fn(P, Size) -> List<Route>,
+) -> List<Node> {
+  proved require @is_valid()
+  claim if succeeds { grew(old self, self) and result.size == exprs.size }
+  claim if succeeds {
+    every i, node in result { @has_traced(exprs[i], node, routes) }
+  }
 
-    match route.to {
-      // A store holds plain data too, so it can stand for both.
-      :returned if output == plain_node and route.from is :store(_) => output = from
-      :returned => output = @join(output, from)
-      :store(name) => @add_edge(from, @store(name))
+  var nodes = List<Node>()
+  for at, expr in exprs {
+    invariant grew(old self, self) and nodes.size == at
+    invariant every i, node in nodes { @has_traced(exprs[i], node, routes) }
+
+    nodes.push(@expression(expr, routes))
+  }
+
+  nodes
+}
+
+fn Tracer.statements<P: Owned>(
+  edit self,
+  statements: [resolve.Statement<P>],
+  routes: fn(P, Size) -> List<Route>,
+) {
+  proved require @is_valid()
+  claim if succeeds { grew(old self, self) }
+  claim if succeeds { @has_run(statements, routes) }
+
+  for at, statement in statements {
+    invariant grew(old self, self)
+    invariant @has_run(statements[..at], routes)
+
+    match statement {
+      :bind(variable, value) => @bind(variable, @expression(value, routes))
+      :run(effect) => _ = @expression(effect, routes)
     }
+  }
+}
+
+fn Tracer.primitive(edit self, routes: [Route], arguments: [Node]) -> Node {
+  proved require @is_valid()
+  claim if succeeds {
+    grew(old self, self) and @takes_routes(routes, arguments, result)
+  }
+
+  var output = plain_node
+  for at, route in routes {
+    invariant grew(old self, self) and @takes_routes(routes[..at], arguments, output)
+
+    output = @route(route, arguments, output)
   }
 
   output
 }
 
-// The call has nodes of its own for its callee and its arguments, so that a site in a function that
-// never runs adds nothing to it.
-fn Tracer.call(edit self, site: resolve.Site, callee: Node, arguments: [Node]) -> Node {
-  key = (callee, Size(arguments.size))
-  if not @shared_calls.has(key) {
-    node = @new_place()
-
-    // The arguments of different sites only meet in a parameter, and there may be none.
-    call = flow.Call { arguments: arguments.map(_ => @new_node()), output: @new_place() }
-    @traced.graph.calls[node] = call
-    @shared_calls[key] = node
+// Returns the primitive's output, now that it has this route too.
+fn Tracer.route(edit self, route: Route, arguments: [Node], output: Node) -> Node {
+  proved require @is_valid() and @traced.places.has(output)
+  claim if succeeds { grew(old self, self) and @traced.places.has(result) }
+  claim every found: Found {
+    if succeeds and @leads_to(found) {
+      takes_route(found, route, arguments, result)
+        and flow.carries(found.solution.values, output, result)
+    }
   }
 
-  shared = @shared_calls[key]
-  @traced.sites[site] = shared
+  from = match route.from {
+    :argument(at) => arguments.get(at)
+      else fail Invalid { problem: :missing_argument(at), inside: @inside }
+    :store(name) => @store(name)
+  }
+
+  match route.to {
+    // A store holds plain data too, so it can stand for both.
+    :returned if output == plain_node and route.from is :store(_) => from
+    :returned => @join(output, from)
+    :store(name) => {
+      @add_edge(from, @store(name))
+      output
+    }
+  }
+}
+
+fn Tracer.call(edit self, site: Site, callee: Node, arguments: [Node]) -> Node {
+  proved require @is_valid()
+  claim grew(old self, self) and @traced.places.has(result)
+  claim every found: Found {
+    if @leads_to(found) { makes_call(found, site, callee, arguments, result) }
+  }
+
+  shared = @shared_call(callee, arguments.size)
+  if @traced.sites.put(site, shared) is not none { panic("two calls have the same number") }
   @add_edge(callee, shared)
   for i, argument in arguments {
     @add_edge(argument, @traced.graph.calls[shared].arguments[i])
@@ -131,7 +283,33 @@ fn Tracer.call(edit self, site: resolve.Site, callee: Node, arguments: [Node]) -
   @traced.graph.calls[shared].output
 }
 
+// The call has nodes of its own for its callee and its arguments, so that a site in a function that
+// never runs adds nothing to it.
+fn Tracer.shared_call(edit self, callee: Node, argument_count: Size) -> Node {
+  proved require @is_valid()
+  claim grew(old self, self)
+  claim @traced.graph.calls.get(result) is some(call) and call.arguments.size == argument_count
+
+  if @shared_calls.get((callee, argument_count)) is some(known) { return known }
+  node = @new_place()
+
+  // The arguments of different sites only meet in a parameter, and there may be none.
+  arguments = List.filled_by(argument_count, _ => @new_node())
+  @traced.graph.calls[node] = flow.Call { arguments, output: @new_place() }
+  @shared_calls[(callee, argument_count)] = node
+  node
+}
+
 fn Tracer.join(edit self, a: Node, b: Node) -> Node {
+  proved require @is_valid() and @traced.places.has(a)
+  claim grew(old self, self) and @traced.places.has(result)
+  claim every found: Found {
+    if @leads_to(found) {
+      flow.carries(found.solution.values, a, result)
+        and flow.carries(found.solution.values, b, result)
+    }
+  }
+
   if a == b { return a }
   joined = @new_place()
   @add_edge(a, joined)
@@ -141,14 +319,41 @@ fn Tracer.join(edit self, a: Node, b: Node) -> Node {
 
 // Any store may hold plain data, which primitives can put there without a route.
 fn Tracer.store(edit self, name: Str) -> Node {
-  if not @traced.stores.has(name) { @traced.stores[name] = @seeded(:plain) }
+  if not @traced.stores.has(name) {
+    node = @new_place()
+    @traced.graph.edges.push(Edge { from: plain_node, to: node })
+    @traced.stores[name] = node
+  }
+
   @traced.stores[name]
 }
 
-fn Tracer.new_parameter(edit self, variable: VariableId) -> Node {
-  node = @new_place()
-  @traced.variables[variable] = node
-  node
+fn Tracer.new_parameters(edit self, variables: [VariableId]) -> List<Node> {
+  proved require @is_valid()
+  claim grew(old self, self) and result.size == variables.size
+  claim every i, node in result { @traced.variables.get(variables[i]) == node }
+
+  var nodes = List<Node>()
+  for at, variable in variables {
+    invariant grew(old self, self) and nodes.size == at
+    invariant every i, node in nodes { @traced.variables.get(variables[i]) == node }
+
+    node = @new_place()
+    @bind(variable, node)
+    nodes.push(node)
+  }
+
+  nodes
+}
+
+// A recursive function's name is bound again in the bodies of its group, but to the same literal.
+fn Tracer.bind(edit self, variable: VariableId, node: Node) {
+  proved require @is_valid() and @traced.places.has(node)
+  claim grew(old self, self) and @traced.variables.get(variable) == node
+
+  if @traced.variables.put(variable, node) is some(earlier) and earlier != node {
+    panic("a variable is bound to two different things")
+  }
 }
 
 fn Tracer.seeded(edit self, value: flow.Value) -> Node {
