@@ -8,8 +8,10 @@ pub module
 
 import ./passes/emit
 import ./passes/flow
+import ./passes/found { Found }
 import ./passes/group
 import ./passes/plan
+import ./passes/promises
 import ./passes/resolve
 import ./passes/trace
 import ./source { Invalid, Route }
@@ -24,10 +26,21 @@ pub fn rewrite<P: Owned + Copy>(
   program: source.Expr<P>,
   routes: fn(P, Size) -> List<Route>,
 ) -> target.Program<P> fails Invalid {
+  claim fails == (resolve.resolve failed _ or trace.trace failed _)
+  claim if succeeds {
+    last resolve.resolve<P>(given) returned before
+      and identical(given, program)
+      and last trace.trace<P>(input, _) returned graphed
+      and identical(input, before)
+      and last flow.solve(graph) returned solved
+      and identical(graph, graphed.graph)
+      and promises.are_kept(result, before, Found { traced: graphed, solution: solved }, routes)
+  }
+
   resolved = resolve.resolve(program)
   traced = trace.trace(resolved, routes)
   solution = flow.solve(traced.graph)
   plans = plan.plan(traced.graph, solution)
   groups = group.group(solution.values, traced.places, resolved.functions.size)
-  emit.emit(resolved, traced, solution.is_called, plans, groups)
+  emit.emit(resolved, Found { traced, solution }, plans, groups)
 }

@@ -1,18 +1,22 @@
 // The last pass. It puts a record in place of each literal, and gives each call its target.
+import ./found { Found }
 import ./group { Groups }
 import ./plan { Plans }
+import ./promises { Context }
 import ./resolve
-import ./trace { Traced }
 import ../target { Call, Case, Expr, Function, Program, Statement, Tag, Variable, Variant }
 
 pub fn emit<P: Owned + Copy>(
   program: resolve.Program<P>,
-  traced: Traced,
-  is_called: [Bool],
+  found: Found,
   plans: Plans,
   groups: Groups,
 ) -> Program<P> {
-  emitter = Emitter { functions: program.functions, traced, plans, groups }
+  proved require plan.is_complete(plans, found.traced.graph, found.solution)
+  claim promises.is_rewriting(result, program, found)
+
+  traced = found.traced
+  emitter = Emitter { functions: program.functions, found, plans, groups }
   variables = List.filled_by(program.names.size, id => Variable {
     name: program.names[id],
     variant: groups.held[traced.variables[id]],
@@ -27,7 +31,7 @@ pub fn emit<P: Owned + Copy>(
     main: emitter.expression(program.main),
     returns: groups.held[traced.output],
     stores,
-    functions: List.filled_by(program.functions.size, tag => emitter.function(tag, is_called[tag])),
+    functions: List.filled_by(program.functions.size, tag => emitter.function(tag)),
     origins: program.functions.map(function => function.origin),
     dispatchers: plans.dispatchers.keys(),
     variants: groups.members.map(tags => emitter.variant(tags, variables)),
@@ -37,7 +41,7 @@ pub fn emit<P: Owned + Copy>(
 
 type Emitter<P: Owned> {
   functions: [resolve.Function<P>],
-  traced: read Traced,
+  found: read Found,
   plans: read Plans,
   groups: read Groups,
 }
@@ -49,25 +53,31 @@ fn Emitter.variant(self, tags: [Tag], variables: [Variable]) -> Variant {
 }
 
 // The analysis skips a function that's never called, so there's nothing true to say of its calls.
-fn Emitter.function<P: Owned + Copy>(self, tag: Tag, is_called: Bool) -> Function<P> {
+fn Emitter.function<P: Owned + Copy>(self, tag: Tag) -> Function<P> {
+  proved require @is_planned()
+  claim @context().is_function(result, tag)
+
   function = @functions[tag]
   body = function.body else panic("a resolved function has a body")
   Function {
     variant: @groups.variants[tag],
     captures: function.captures,
     parameters: function.parameters,
-    returns: @groups.held[@traced.graph.functions[tag].output],
-    body: if is_called { @expression(body) } else { none },
+    returns: @groups.held[@found.traced.graph.functions[tag].output],
+    body: if @found.solution.is_called[tag] { @expression(body) } else { none },
   }
 }
 
 fn Emitter.expression<P: Owned + Copy>(self, expr: resolve.Expr<P>) -> Expr<P> {
+  proved require @is_planned()
+  claim @context().is_rewritten(result, expr)
+
   match expr {
     :variable(variable) => :variable(variable)
     :primitive(primitive, arguments) => :primitive(primitive, @expressions(arguments))
     :function(tag) => :record(tag, @functions[tag].captures)
     :call(site, callee, arguments) => {
-      chosen = @plans.calls[@traced.sites[site]]
+      chosen = @plans.calls[@found.traced.sites[site]]
       :call(Call {
         target: chosen.target,
         needs_check: chosen.needs_check,
@@ -82,12 +92,26 @@ fn Emitter.expression<P: Owned + Copy>(self, expr: resolve.Expr<P>) -> Expr<P> {
 }
 
 fn Emitter.expressions<P: Owned + Copy>(self, exprs: [resolve.Expr<P>]) -> List<Expr<P>> {
+  proved require @is_planned()
+  claim @context().are_rewritten(result, exprs)
+
   exprs.map(expr => @expression(expr))
 }
 
 fn Emitter.statement<P: Owned + Copy>(self, statement: resolve.Statement<P>) -> Statement<P> {
+  proved require @is_planned()
+  claim @context().is_statement(result, statement)
+
   match statement {
     :bind(variable, value) => :bind(variable, @expression(value))
     :run(effect) => :run(@expression(effect))
   }
+}
+
+spec fn Emitter.is_planned(self) -> Bool {
+  plan.is_complete(@plans, @found.traced.graph, @found.solution)
+}
+
+spec fn Emitter.context(self) -> Context<P> {
+  Context { functions: @functions, found: @found, dispatchers: @plans.dispatchers.keys() }
 }

@@ -1,5 +1,5 @@
 // What the analysis found, and the rules by which values move through a program. These are the
-// textbook rules of 0-CFA, stated on the tree and not on the graph. Only claims use them.
+// textbook rules of 0-CFA, stated on the tree and not on the graph.
 import ./flow { Node, Solution, Value }
 import ./resolve { Expr, Program, Site }
 import ../source { Route }
@@ -63,9 +63,7 @@ pub spec fn Found.may_give<P: Owned>(
         route.to is :returned and @may_send(route.from, arguments, value, routes)
       }
     :function(tag) => value == :function(tag)
-    :call(site, _, arguments) => any tag: Tag {
-      @is_target(site, arguments.size, tag) and @is_returned(tag, value)
-    }
+    :call(site, _, _) => any tag: Tag { @is_target(site, tag) and @is_returned(tag, value) }
     :branch(_, yes, no) => @may_give(yes, value, routes) or @may_give(no, value, routes)
     :block(_, last) => @may_give(last, value, routes)
   }
@@ -123,7 +121,7 @@ pub spec fn Found.follows_call<P: Owned>(
       if @may_give(callee, value, routes) { @at_call(site, value) }
     })
     and every tag: Tag {
-      if @is_target(site, arguments.size, tag) {
+      if @is_target(site, tag) {
         @is_called(tag) and every i, argument in arguments {
           every value: Value {
             if @may_give(argument, value, routes) { @in_parameter(tag, i, value) }
@@ -182,9 +180,9 @@ pub spec fn Found.at_call(self, site: Site, value: Value) -> Bool {
   @traced.sites.get(site) is some(node) and @in_node(node, value)
 }
 
-// Whether a function reaches a call, and takes that many arguments.
-pub spec fn Found.is_target(self, site: Site, argument_count: Int, tag: Tag) -> Bool {
+// Whether a function reaches a call, and takes as many arguments as that has.
+pub spec fn Found.is_target(self, site: Site, tag: Tag) -> Bool {
   @at_call(site, :function(tag))
     and @traced.graph.functions.get(tag) is some(function)
-    and function.parameters.size == argument_count
+    and @has_call(site, function.parameters.size)
 }

@@ -9,13 +9,15 @@ pub data Plan { target: Target, needs_check: Bool }
 pub data Plans { calls: Map<Node, Plan> = Map(), dispatchers: Set<Dispatcher> = Set() }
 
 pub fn plan(graph: flow.Graph, solution: flow.Solution) -> Plans {
-  claim every node, _ in graph.calls { is_planned(result, graph, solution, node) }
+  claim is_complete(result, graph, solution)
 
   var plans = Plans {}
   for node, call in graph.calls {
     invariant every done, _ in graph.calls {
       _rest.has(done) or is_planned(plans, graph, solution, done)
     }
+
+    invariant every done, _ in plans.calls { graph.calls.has(done) }
 
     arrivals = solution.values[node]
     tags = targets(arrivals, call, graph.functions)
@@ -65,12 +67,13 @@ fn choose(tags: [Tag], edit dispatchers: Set<Dispatcher>) -> Target {
 
 // The claims above are written in terms of these definitions.
 
-pub spec fn is_planned(
-  plans: Plans,
-  graph: flow.Graph,
-  solution: flow.Solution,
-  node: Node,
-) -> Bool {
+// Whether there's a right plan for each call, and no plan for anything else.
+pub spec fn is_complete(plans: Plans, graph: flow.Graph, solution: flow.Solution) -> Bool {
+  (every node, _ in graph.calls { is_planned(plans, graph, solution, node) })
+    and every node, _ in plans.calls { graph.calls.has(node) }
+}
+
+spec fn is_planned(plans: Plans, graph: flow.Graph, solution: flow.Solution, node: Node) -> Bool {
   chosen = plans.calls.get(node) else return false
   call = graph.calls.get(node) else return false
   arrivals = solution.values.get(node) else return false

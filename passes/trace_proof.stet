@@ -99,7 +99,7 @@ spec fn makes_call(
       if found.in_node(callee, value) { found.at_call(site, value) }
     })
     and every tag: Tag {
-      if found.is_target(site, arguments.size, tag) {
+      if found.is_target(site, tag) {
         found.is_called(tag) and every value: Value {
           (if found.is_returned(tag, value) { found.in_node(output, value) })
             and every i, argument in arguments {

@@ -1,0 +1,106 @@
+// What `rewrite` claims of the program that it returns. Only claims use these definitions.
+import ./flow { Value }
+import ./found { Found }
+import ./resolve
+import ../source { Route }
+import ../target { Call, Dispatcher, Expr, Program, Statement, Tag, Target }
+
+pub spec fn are_kept<P: Owned>(
+  after: Program<P>,
+  before: resolve.Program<P>,
+  found: Found,
+  routes: fn(P, Size) -> List<Route>,
+) -> Bool {
+  found.follows_program(before, routes) and is_rewriting(after, before, found)
+}
+
+// Whether `after` is `before` with a record for each literal, and the right target for each call.
+pub spec fn is_rewriting<P: Owned>(
+  after: Program<P>,
+  before: resolve.Program<P>,
+  found: Found,
+) -> Bool {
+  context = Context { functions: before.functions, found, dispatchers: after.dispatchers }
+  context.is_rewritten(after.main, before.main)
+    and after.functions.size == before.functions.size
+    and after.origins.size == before.functions.size
+    and every tag, original in before.functions {
+      after.origins[tag] == original.origin and context.is_function(after.functions[tag], tag)
+    }
+}
+
+pub spec data Context<P: Owned> {
+  functions: List<resolve.Function<P>>,
+  found: Found,
+  dispatchers: List<Dispatcher>,
+}
+
+pub spec fn Context.is_function(self, after: target.Function<P>, tag: Tag) -> Bool {
+  before = @functions.get(tag) else return false
+  after.captures == before.captures
+    and after.parameters == before.parameters
+    and (after.body is not none) == @found.is_called(tag)
+    and if after.body is some(body) {
+      before.body is some(original) and @is_rewritten(body, original)
+    }
+}
+
+pub spec fn Context.is_rewritten(self, after: Expr<P>, before: resolve.Expr<P>) -> Bool {
+  match before {
+    :variable(id) => after is :variable(same) and same == id
+    :primitive(primitive, arguments) => after is :primitive(same, rewritten)
+      and identical(same, primitive)
+      and @are_rewritten(rewritten, arguments)
+    :function(tag) => after is :record(same, fields)
+      and same == tag
+      and tag < @functions.size
+      and fields == @functions[tag].captures
+    :call(site, callee, arguments) => after is :call(call)
+      and @has_targets(call, site)
+      and @is_rewritten(call.record, callee)
+      and @are_rewritten(call.arguments, arguments)
+    :branch(condition, yes, no) => after is :branch(a, b, c)
+      and @is_rewritten(a, condition)
+      and @is_rewritten(b, yes)
+      and @is_rewritten(c, no)
+    :block(statements, last) => after is :block(rewritten, value)
+      and rewritten.size == statements.size
+      and (every i, statement in statements { @is_statement(rewritten[i], statement) })
+      and @is_rewritten(value, last)
+  }
+}
+
+pub spec fn Context.are_rewritten(self, after: [Expr<P>], before: [resolve.Expr<P>]) -> Bool {
+  after.size == before.size and every i, expr in before { @is_rewritten(after[i], expr) }
+}
+
+pub spec fn Context.is_statement(self, after: Statement<P>, before: resolve.Statement<P>) -> Bool {
+  match before {
+    :bind(id, value) =>
+      after is :bind(same, rewritten) and same == id and @is_rewritten(rewritten, value)
+    :run(effect) => after is :run(rewritten) and @is_rewritten(rewritten, effect)
+  }
+}
+
+pub spec fn Context.has_targets(self, call: Call<P>, site: resolve.Site) -> Bool {
+  tags = cases(call.target, @dispatchers)
+
+  // It covers each function that arrives and fits, and no other.
+  (every tag: Tag { tags.has(tag) == @found.is_target(site, tag) })
+    // It has a dispatcher only if there are two different ones to choose from.
+    and (if call.target is :dispatcher(_) {
+      tags.size >= 2 and every i in 1..tags.size { tags[i - 1] < tags[i] }
+    })
+    // It's checked just when something else can arrive.
+    and call.needs_check == any value: Value {
+      @found.at_call(site, value) and not (value is :function(tag) and tags.has(tag))
+    }
+}
+
+pub spec fn cases(target: Target, dispatchers: [Dispatcher]) -> [Tag] {
+  match target {
+    :direct(tag) => [tag]
+    :dispatcher(id) => if id < dispatchers.size { dispatchers[id].cases } else { [] }
+    :nowhere => []
+  }
+}
