@@ -1,4 +1,5 @@
 // The last pass. It puts a record in place of each literal, and gives each call its target.
+import ./flow
 import ./found { Found }
 import ./group { Groups }
 import ./plan { Plans }
@@ -13,7 +14,11 @@ pub fn emit<P: Owned + Copy>(
   groups: Groups,
 ) -> Program<P> {
   proved require plan.is_complete(plans, found.traced.graph, found.solution)
+  proved require found.traced.lists_places()
+  proved require groups.variants.size == program.functions.size
+  proved require group.is_grouping(groups, found.solution.values, found.traced.places)
   claim promises.is_rewriting(result, program, found)
+  claim promises.has_variants(result, found)
 
   traced = found.traced
   emitter = Emitter { functions: program.functions, found, plans, groups }
@@ -22,21 +27,37 @@ pub fn emit<P: Owned + Copy>(
     variant: groups.held[traced.variables[id]],
   })
 
-  var stores = Map<Text, target.VariantId>()
-  for name, node in traced.stores {
-    if groups.held[node] is some(variant) { stores[name] = variant }
-  }
-
   Program {
     main: emitter.expression(program.main),
     returns: groups.held[traced.output],
-    stores,
+    stores: store_variants(traced.stores, groups),
     functions: List.filled_by(program.functions.size, tag => emitter.function(tag)),
     origins: program.functions.map(function => function.origin),
     dispatchers: plans.dispatchers.keys(),
     variants: groups.members.map(tags => emitter.variant(tags, variables)),
     variables,
   }
+}
+
+fn store_variants(stores: Map<Text, flow.Node>, groups: Groups) -> Map<Text, target.VariantId> {
+  claim every name, node in stores {
+    node < groups.held.size and result.get(name) == groups.held[node]
+  }
+
+  var variants = Map<Text, target.VariantId>()
+  for name, node in stores {
+    invariant every done, at in stores {
+      if _rest.has(done) {
+        not variants.has(done)
+      } else {
+        at < groups.held.size and variants.get(done) == groups.held[at]
+      }
+    }
+
+    if groups.held[node] is some(variant) { variants[name] = variant }
+  }
+
+  variants
 }
 
 type Emitter<P: Owned> {

@@ -14,10 +14,8 @@ pub data Groups {
 }
 
 pub fn group(values: [Set<Value>], places: [Node], tag_count: Size) -> Groups {
-  claim result.variants.size == tag_count and is_partition(result)
-  claim result.held.size == values.size
-  claim every node in places { is_held(result, values, node) }
-  claim is_finest(result.variants, values, places)
+  claim result.variants.size == tag_count and result.held.size == values.size
+  claim is_grouping(result, values, places)
 
   var together = UnionFind.new(), first_tags = List<Tag?>.filled(values.size, none)
   for at, node in places {
@@ -93,8 +91,14 @@ fn number(labels: [Size]) -> Groups {
   groups
 }
 
+pub spec fn is_grouping(groups: Groups, values: [Set<Value>], places: [Node]) -> Bool {
+  is_partition(groups)
+    and (every node in places { is_held(groups, values, node) })
+    and is_finest(groups.variants, values, places)
+}
+
 // Whether each tag is listed once in its own variant and in no other, and no variant is empty.
-pub spec fn is_partition(groups: Groups) -> Bool {
+spec fn is_partition(groups: Groups) -> Bool {
   (every variant in groups.variants { variant < groups.members.size })
     and every variant, tags in groups.members {
       tags.size > 0 and every tag: Tag {
@@ -104,7 +108,7 @@ pub spec fn is_partition(groups: Groups) -> Bool {
 }
 
 // Whether a node has the variant of each tag that reaches it, and has none if no tag does.
-pub spec fn is_held(groups: Groups, values: [Set<Value>], node: Node) -> Bool {
+spec fn is_held(groups: Groups, values: [Set<Value>], node: Node) -> Bool {
   node < groups.held.size
     and (every tag, variant in groups.variants {
       if flow.holds(values, node, :function(tag)) { groups.held[node] == variant }

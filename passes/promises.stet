@@ -1,9 +1,10 @@
 // What `rewrite` claims of the program that it returns. Only claims use these definitions.
-import ./flow { Value }
+import ./flow { Node, Value }
 import ./found { Found }
+import ./group
 import ./resolve
 import ../source { Route }
-import ../target { Call, Dispatcher, Expr, Program, Statement, Tag, Target }
+import ../target { Call, Dispatcher, Expr, Program, Statement, Tag, Target, VariantId }
 
 pub spec fn are_kept<P: Owned>(
   after: Program<P>,
@@ -11,7 +12,9 @@ pub spec fn are_kept<P: Owned>(
   found: Found,
   routes: fn(P, Size) -> List<Route>,
 ) -> Bool {
-  found.follows_program(before, routes) and is_rewriting(after, before, found)
+  found.follows_program(before, routes)
+    and is_rewriting(after, before, found)
+    and has_variants(after, found)
 }
 
 // Whether `after` is `before` with a record for each literal, and the right target for each call.
@@ -102,5 +105,75 @@ pub spec fn cases(target: Target, dispatchers: [Dispatcher]) -> [Tag] {
     :direct(tag) => [tag]
     :dispatcher(id) => if id < dispatchers.size { dispatchers[id].cases } else { [] }
     :nowhere => []
+  }
+}
+
+// Whether the variants have one case for each tag, fit each place, and are as small as they can be.
+pub spec fn has_variants<P: Owned>(program: Program<P>, found: Found) -> Bool {
+  variants = program.functions.map(function => function.variant)
+  lists_cases(program)
+    and has_fields(program)
+    and types_places(program, variants, found)
+    and (every node in found.traced.places { has_one_variant(node, variants, found) })
+    and group.is_finest(variants, found.solution.values, found.traced.places)
+}
+
+// Whether each tag has one case in its function's variant and none in another, and none is empty.
+pub spec fn lists_cases<P: Owned>(program: Program<P>) -> Bool {
+  (every function in program.functions { function.variant < program.variants.size })
+    and every id, variant in program.variants {
+      tags = variant.cases.map(case => case.tag)
+      tags.size > 0 and every tag: Tag {
+        tags.count_of(tag) == if program.functions.get(tag)?.variant == id { 1 } else { 0 }
+      }
+    }
+}
+
+// Whether each case's fields are its function's captures.
+pub spec fn has_fields<P: Owned>(program: Program<P>) -> Bool {
+  every variant in program.variants {
+    every case in variant.cases {
+      program.functions.get(case.tag) is some(function)
+        and case.fields.size == function.captures.size
+        and every i, id in function.captures { program.variables.get(id) == case.fields[i] }
+    }
+  }
+}
+
+// Whether each variable, store and result has the variant of all the tags that reach it.
+pub spec fn types_places<P: Owned>(
+  program: Program<P>,
+  variants: [VariantId],
+  found: Found,
+) -> Bool {
+  traced = found.traced
+  is_typed(program.returns, traced.output, variants, found)
+    and (every id, variable in program.variables {
+      traced.variables.get(id) is some(node) and is_typed(variable.variant, node, variants, found)
+    })
+    and (every name, node in traced.stores {
+      is_typed(program.stores.get(name), node, variants, found)
+    })
+    and every tag, function in program.functions {
+      traced.graph.functions.get(tag) is some(nodes)
+        and is_typed(function.returns, nodes.output, variants, found)
+    }
+}
+
+// A node has no variant if no tag reaches it.
+pub spec fn is_typed(held: VariantId?, node: Node, variants: [VariantId], found: Found) -> Bool {
+  (every tag, variant in variants {
+    if found.in_node(node, :function(tag)) { held == variant }
+  })
+    and if held is not none {
+      any tag: Tag { found.in_node(node, :function(tag)) }
+    }
+}
+
+pub spec fn has_one_variant(node: Node, variants: [VariantId], found: Found) -> Bool {
+  every a, first in variants {
+    every b, second in variants {
+      if found.in_node(node, :function(a)) and found.in_node(node, :function(b)) { first == second }
+    }
   }
 }
