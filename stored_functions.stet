@@ -6,6 +6,7 @@
 
 pub module
 
+import ./passes/consistency
 import ./passes/emit
 import ./passes/flow
 import ./passes/found { Found }
@@ -27,6 +28,7 @@ pub fn rewrite<P: Owned + Copy>(
   routes: fn(P, Size) -> List<Route>,
 ) -> target.Program<P> fails Invalid {
   claim fails == (resolve.resolve failed _ or trace.trace failed _)
+  claim if succeeds { consistency.is_consistent(result) }
   claim if succeeds {
     last resolve.resolve<P>(given) returned before
       and identical(given, program)
@@ -42,5 +44,8 @@ pub fn rewrite<P: Owned + Copy>(
   solution = flow.solve(traced.graph)
   plans = plan.plan(traced.graph, solution)
   groups = group.group(solution.values, traced.places, resolved.functions.size)
-  emit.emit(resolved, Found { traced, solution }, plans, groups)
+  found = Found { traced, solution }
+  rewritten = emit.emit(resolved, found, plans, groups)
+  proof consistency.follows_from_promises(rewritten, resolved, found, routes)
+  rewritten
 }
