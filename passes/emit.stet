@@ -44,6 +44,8 @@ fn store_variants(stores: Map<Text, flow.Node>, groups: Groups) -> Map<Text, tar
     node < groups.held.size and result.get(name) == groups.held[node]
   }
 
+  claim every name, _ in result { stores.has(name) }
+
   var variants = Map<Text, target.VariantId>()
   for name, node in stores {
     invariant every done, at in stores {

@@ -26,6 +26,7 @@ pub spec fn is_rewriting<P: Owned>(
   context = Context { functions: before.functions, found, dispatchers: after.dispatchers }
   context.is_rewritten(after.main, before.main)
     and after.functions.size == before.functions.size
+    and after.variables.map(variable => variable.name) == before.names
     and after.origins.size == before.functions.size
     and every tag, original in before.functions {
       after.origins[tag] == original.origin and context.is_function(after.functions[tag], tag)
@@ -154,6 +155,7 @@ pub spec fn types_places<P: Owned>(
     and (every name, node in traced.stores {
       is_typed(program.stores.get(name), node, variants, found)
     })
+    and (every name, _ in program.stores { traced.stores.has(name) })
     and every tag, function in program.functions {
       traced.graph.functions.get(tag) is some(nodes)
         and is_typed(function.returns, nodes.output, variants, found)
