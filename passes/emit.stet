@@ -13,12 +13,15 @@ pub fn emit<P: Owned + Copy>(
   plans: Plans,
   groups: Groups,
 ) -> Program<P> {
-  proved require plan.is_complete(plans, found.traced.graph, found.solution)
-  proved require found.traced.lists_places()
-  proved require groups.variants.size == program.functions.size
-  proved require group.is_grouping(groups, found.solution.values, found.traced.places)
-  claim promises.is_rewriting(result, program, found)
-  claim promises.has_variants(result, found)
+  claim if plan.is_complete(plans, found.traced.graph, found.solution) {
+    promises.is_rewriting(result, program, found)
+  }
+
+  claim if found.traced.lists_places()
+      and groups.variants.size == program.functions.size
+      and group.is_grouping(groups, found.solution.values, found.traced.places) {
+    promises.has_variants(result, found)
+  }
 
   traced = found.traced
   emitter = Emitter { functions: program.functions, found, plans, groups }
@@ -77,8 +80,7 @@ fn Emitter.variant(self, tags: [Tag], variables: [Variable]) -> Variant {
 
 // The analysis skips a function that's never called, so there's nothing true to say of its calls.
 fn Emitter.function<P: Owned + Copy>(self, tag: Tag) -> Function<P> {
-  proved require @is_planned()
-  claim @context().is_function(result, tag)
+  claim if @is_planned() { @context().is_function(result, tag) }
 
   function = @functions[tag]
   body = function.body else panic("a resolved function has a body")
@@ -92,8 +94,7 @@ fn Emitter.function<P: Owned + Copy>(self, tag: Tag) -> Function<P> {
 }
 
 fn Emitter.expression<P: Owned + Copy>(self, expr: resolve.Expr<P>) -> Expr<P> {
-  proved require @is_planned()
-  claim @context().is_rewritten(result, expr)
+  claim if @is_planned() { @context().is_rewritten(result, expr) }
 
   match expr {
     :variable(variable) => :variable(variable)
@@ -115,15 +116,13 @@ fn Emitter.expression<P: Owned + Copy>(self, expr: resolve.Expr<P>) -> Expr<P> {
 }
 
 fn Emitter.expressions<P: Owned + Copy>(self, exprs: [resolve.Expr<P>]) -> List<Expr<P>> {
-  proved require @is_planned()
-  claim @context().are_rewritten(result, exprs)
+  claim if @is_planned() { @context().are_rewritten(result, exprs) }
 
   exprs.map(expr => @expression(expr))
 }
 
 fn Emitter.statement<P: Owned + Copy>(self, statement: resolve.Statement<P>) -> Statement<P> {
-  proved require @is_planned()
-  claim @context().is_statement(result, statement)
+  claim if @is_planned() { @context().is_statement(result, statement) }
 
   match statement {
     :bind(variable, value) => :bind(variable, @expression(value))

@@ -98,13 +98,16 @@ fn Tracer.new(function_count: Size) -> Tracer {
 }
 
 fn Tracer.main<P: Owned>(edit self, main: Expr<P>, routes: fn(P, Size) -> List<Route>) {
-  proved require @is_valid() and @traced.graph.functions.is_empty()
-  claim if succeeds {
+  spec is_ready = (old self).is_valid() and (old @traced).graph.functions.is_empty()
+
+  claim if is_ready and succeeds {
     @is_valid() and @traced.lists_outputs() and @traced.graph.functions.is_empty()
   }
 
   claim every found: Found {
-    if succeeds and continues(found, @traced) { found.gives(main, @traced.output, routes) }
+    if is_ready and succeeds and continues(found, @traced) {
+      found.gives(main, @traced.output, routes)
+    }
   }
 
   output = @expression(main, routes)
@@ -112,7 +115,7 @@ fn Tracer.main<P: Owned>(edit self, main: Expr<P>, routes: fn(P, Size) -> List<R
   @traced.output = output
   @traced.graph.edges.append(replace(edit @edges, []))
   prove every found: Found {
-    if continues(found, @traced) { traced.leads_to(found) }
+    if is_ready and continues(found, @traced) { traced.leads_to(found) }
   }
 }
 
@@ -122,9 +125,9 @@ fn Tracer.function<P: Owned>(
   routes: fn(P, Size) -> List<Route>,
 ) {
   spec tag = old @traced.graph.functions.size
+  spec is_ready = (old self).is_valid() and (old @traced).lists_outputs()
 
-  proved require @is_valid() and @traced.lists_outputs()
-  claim if succeeds {
+  claim if is_ready and succeeds {
     @is_valid()
       and @traced.lists_outputs()
       and @traced.graph.functions.size == tag + 1
@@ -132,7 +135,7 @@ fn Tracer.function<P: Owned>(
   }
 
   claim every found: Found {
-    if succeeds and continues(found, @traced) {
+    if is_ready and succeeds and continues(found, @traced) {
       continues(found, old @traced) and found.follows_function(tag, function, routes)
     }
   }
@@ -145,7 +148,7 @@ fn Tracer.function<P: Owned>(
   edges = replace(edit @edges, [])
   @traced.graph.functions.push(flow.Function { parameters, output, edges })
   prove every found: Found {
-    if continues(found, @traced) and found.is_called(tag) { traced.leads_to(found) }
+    if is_ready and continues(found, @traced) and found.is_called(tag) { traced.leads_to(found) }
   }
 }
 
@@ -154,9 +157,10 @@ fn Tracer.expression<P: Owned>(
   expr: Expr<P>,
   routes: fn(P, Size) -> List<Route>,
 ) -> Node {
-  proved require @is_valid()
-  claim if succeeds { grew(old self, self) and @traced.places.has(result) }
-  claim if succeeds { @has_traced(expr, result, routes) }
+  spec is_ready = (old self).is_valid()
+
+  claim if is_ready and succeeds { grew(old self, self) and @traced.places.has(result) }
+  claim if is_ready and succeeds { @has_traced(expr, result, routes) }
 
   match expr {
     :variable(variable) => @traced.variables[variable]
@@ -185,16 +189,19 @@ fn Tracer.expressions<P: Owned>(
   exprs: [Expr<P>],
   routes: fn(P, Size) -> List<Route>,
 ) -> List<Node> {
-  proved require @is_valid()
-  claim if succeeds { grew(old self, self) and result.size == exprs.size }
-  claim if succeeds {
+  spec is_ready = (old self).is_valid()
+
+  claim if is_ready and succeeds { grew(old self, self) and result.size == exprs.size }
+  claim if is_ready and succeeds {
     every i, node in result { @has_traced(exprs[i], node, routes) }
   }
 
   var nodes = List<Node>()
   for at, expr in exprs {
-    invariant grew(old self, self) and nodes.size == at
-    invariant every i, node in nodes { @has_traced(exprs[i], node, routes) }
+    invariant if is_ready { grew(old self, self) and nodes.size == at }
+    invariant if is_ready {
+      every i, node in nodes { @has_traced(exprs[i], node, routes) }
+    }
 
     nodes.push(@expression(expr, routes))
   }
@@ -207,13 +214,14 @@ fn Tracer.statements<P: Owned>(
   statements: [resolve.Statement<P>],
   routes: fn(P, Size) -> List<Route>,
 ) {
-  proved require @is_valid()
-  claim if succeeds { grew(old self, self) }
-  claim if succeeds { @has_run(statements, routes) }
+  spec is_ready = (old self).is_valid()
+
+  claim if is_ready and succeeds { grew(old self, self) }
+  claim if is_ready and succeeds { @has_run(statements, routes) }
 
   for at, statement in statements {
-    invariant grew(old self, self)
-    invariant @has_run(statements[..at], routes)
+    invariant if is_ready { grew(old self, self) }
+    invariant if is_ready { @has_run(statements[..at], routes) }
 
     match statement {
       :bind(variable, value) => @bind(variable, @expression(value, routes))
@@ -223,14 +231,17 @@ fn Tracer.statements<P: Owned>(
 }
 
 fn Tracer.primitive(edit self, routes: [Route], arguments: [Node]) -> Node {
-  proved require @is_valid()
-  claim if succeeds {
+  spec is_ready = (old self).is_valid()
+
+  claim if is_ready and succeeds {
     grew(old self, self) and @takes_routes(routes, arguments, result)
   }
 
   var output = plain_node
   for at, route in routes {
-    invariant grew(old self, self) and @takes_routes(routes[..at], arguments, output)
+    invariant if is_ready {
+      grew(old self, self) and @takes_routes(routes[..at], arguments, output)
+    }
 
     output = @route(route, arguments, output)
   }
@@ -240,10 +251,11 @@ fn Tracer.primitive(edit self, routes: [Route], arguments: [Node]) -> Node {
 
 // Returns the primitive's output, now that it has this route too.
 fn Tracer.route(edit self, route: Route, arguments: [Node], output: Node) -> Node {
-  proved require @is_valid() and @traced.places.has(output)
-  claim if succeeds { grew(old self, self) and @traced.places.has(result) }
+  spec is_ready = (old self).is_valid() and (old @traced).places.has(output)
+
+  claim if is_ready and succeeds { grew(old self, self) and @traced.places.has(result) }
   claim every found: Found {
-    if succeeds and @leads_to(found) {
+    if is_ready and succeeds and @leads_to(found) {
       takes_route(found, route, arguments, result)
         and flow.carries(found.solution.values, output, result)
     }
@@ -267,10 +279,11 @@ fn Tracer.route(edit self, route: Route, arguments: [Node], output: Node) -> Nod
 }
 
 fn Tracer.call(edit self, site: Site, callee: Node, arguments: [Node]) -> Node {
-  proved require @is_valid()
-  claim grew(old self, self) and @traced.places.has(result)
+  spec is_ready = (old self).is_valid()
+
+  claim if is_ready { grew(old self, self) and @traced.places.has(result) }
   claim every found: Found {
-    if @leads_to(found) { makes_call(found, site, callee, arguments, result) }
+    if is_ready and @leads_to(found) { makes_call(found, site, callee, arguments, result) }
   }
 
   shared = @shared_call(callee, arguments.size)
@@ -286,25 +299,34 @@ fn Tracer.call(edit self, site: Site, callee: Node, arguments: [Node]) -> Node {
 // The call has nodes of its own for its callee and its arguments, so that a site in a function that
 // never runs adds nothing to it.
 fn Tracer.shared_call(edit self, callee: Node, argument_count: Size) -> Node {
-  proved require @is_valid()
-  claim grew(old self, self)
-  claim @traced.graph.calls.get(result) is some(call) and call.arguments.size == argument_count
+  spec is_ready = (old self).is_valid()
+
+  claim if is_ready { grew(old self, self) }
+  claim if is_ready {
+    @traced.graph.calls.get(result) is some(call) and call.arguments.size == argument_count
+  }
 
   if @shared_calls.get((callee, argument_count)) is some(known) { return known }
   node = @new_place()
 
   // The arguments of different sites only meet in a parameter, and there may be none.
-  arguments = List.filled_by(argument_count, _ => @new_node())
+  arguments = List.filled_by(argument_count, _ => {
+    invariant node < @traced.graph.node_count
+
+    @new_node()
+  })
+
   @traced.graph.calls[node] = flow.Call { arguments, output: @new_place() }
   @shared_calls[(callee, argument_count)] = node
   node
 }
 
 fn Tracer.join(edit self, a: Node, b: Node) -> Node {
-  proved require @is_valid() and @traced.places.has(a)
-  claim grew(old self, self) and @traced.places.has(result)
+  spec is_ready = (old self).is_valid() and (old @traced).places.has(a)
+
+  claim if is_ready { grew(old self, self) and @traced.places.has(result) }
   claim every found: Found {
-    if @leads_to(found) {
+    if is_ready and @leads_to(found) {
       flow.carries(found.solution.values, a, result)
         and flow.carries(found.solution.values, b, result)
     }
@@ -329,14 +351,19 @@ fn Tracer.store(edit self, name: Str) -> Node {
 }
 
 fn Tracer.new_parameters(edit self, variables: [VariableId]) -> List<Node> {
-  proved require @is_valid()
-  claim grew(old self, self) and result.size == variables.size
-  claim every i, node in result { @traced.variables.get(variables[i]) == node }
+  spec is_ready = (old self).is_valid()
+
+  claim if is_ready { grew(old self, self) and result.size == variables.size }
+  claim if is_ready {
+    every i, node in result { @traced.variables.get(variables[i]) == node }
+  }
 
   var nodes = List<Node>()
   for at, variable in variables {
-    invariant grew(old self, self) and nodes.size == at
-    invariant every i, node in nodes { @traced.variables.get(variables[i]) == node }
+    invariant if is_ready { grew(old self, self) and nodes.size == at }
+    invariant if is_ready {
+      every i, node in nodes { @traced.variables.get(variables[i]) == node }
+    }
 
     node = @new_place()
     @bind(variable, node)
@@ -348,8 +375,11 @@ fn Tracer.new_parameters(edit self, variables: [VariableId]) -> List<Node> {
 
 // A recursive function's name is bound again in the bodies of its group, but to the same literal.
 fn Tracer.bind(edit self, variable: VariableId, node: Node) {
-  proved require @is_valid() and @traced.places.has(node)
-  claim grew(old self, self) and @traced.variables.get(variable) == node
+  spec is_ready = (old self).is_valid() and (old @traced).places.has(node)
+
+  claim if is_ready {
+    grew(old self, self) and @traced.variables.get(variable) == node
+  }
 
   if @traced.variables.put(variable, node) is some(earlier) and earlier != node {
     panic("a variable is bound to two different things")
