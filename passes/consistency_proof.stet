@@ -11,8 +11,9 @@ pub proof fn follows_from_promises<P: Owned>(
   claim is_consistent(program)
 
   context = Context { functions: before.functions, found, dispatchers: program.dispatchers }
-  prove agrees(program, context)
   compiles(program, context, program.main, before.main, routes)
+
+  // A function only has a body if it's called, and then the analysis followed that body as well.
   prove every tag, function in program.functions {
     if function.body is some(body) { can_compile(program, body) }
   } by {

@@ -88,11 +88,7 @@ fn Tracer.new(function_count: Size) -> Tracer {
 
   var tracer = Tracer {}
   _ = tracer.seeded(:plain)
-  for tag in 0..function_count {
-    invariant tracer.is_valid() and tracer.literals.size == tag
-
-    tracer.literals.push(tracer.seeded(:function(tag)))
-  }
+  for tag in 0..function_count { tracer.literals.push(tracer.seeded(:function(tag))) }
 
   tracer
 }
@@ -199,9 +195,6 @@ fn Tracer.expressions<P: Owned>(
   var nodes = List<Node>()
   for at, expr in exprs {
     invariant if is_ready { grew(old self, self) and nodes.size == at }
-    invariant if is_ready {
-      every i, node in nodes { @has_traced(exprs[i], node, routes) }
-    }
 
     nodes.push(@expression(expr, routes))
   }
@@ -289,10 +282,14 @@ fn Tracer.call(edit self, site: Site, callee: Node, arguments: [Node]) -> Node {
   shared = @shared_call(callee, arguments.size)
   if @traced.sites.put(site, shared) is not none { panic("two calls have the same number") }
   @add_edge(callee, shared)
-  for i, argument in arguments {
-    @add_edge(argument, @traced.graph.calls[shared].arguments[i])
+  for at, argument in arguments {
+    invariant if is_ready { @has_call_edges(site, callee, arguments[..at]) }
+
+    @add_edge(argument, @traced.graph.calls[shared].arguments[at])
   }
 
+  // Without this step, the proof needs a much longer search.
+  proof if is_ready { passes_through(self, site, callee, arguments) }
   @traced.graph.calls[shared].output
 }
 
@@ -361,9 +358,6 @@ fn Tracer.new_parameters(edit self, variables: [VariableId]) -> List<Node> {
   var nodes = List<Node>()
   for at, variable in variables {
     invariant if is_ready { grew(old self, self) and nodes.size == at }
-    invariant if is_ready {
-      every i, node in nodes { @traced.variables.get(variables[i]) == node }
-    }
 
     node = @new_place()
     @bind(variable, node)

@@ -132,3 +132,24 @@ spec fn Tracer.has_run<P: Owned>(
     }
   }
 }
+
+// Whether a site has edges to its shared call, from its callee and from these first arguments.
+spec fn Tracer.has_call_edges(self, site: Site, callee: Node, arguments: [Node]) -> Bool {
+  shared = @traced.sites.get(site) else return false
+  call = @traced.graph.calls.get(shared) else return false
+  @edges.has(Edge { from: callee, to: shared })
+    and arguments.size <= call.arguments.size
+    and every i, from in arguments { @edges.has(Edge { from, to: call.arguments[i] }) }
+}
+
+proof fn passes_through(tracer: Tracer, site: Site, callee: Node, arguments: [Node]) {
+  require tracer.has_call_edges(site, callee, arguments)
+
+  spec call = tracer.traced.graph.calls[tracer.traced.sites[site]]
+
+  require call.arguments.size == arguments.size
+
+  claim every found: Found {
+    if tracer.leads_to(found) { makes_call(found, site, callee, arguments, call.output) }
+  }
+}
