@@ -20,5 +20,6 @@
 - A recursive function begins by making new records for the members of its group that it mentions, itself included, so no record holds itself. It captures what those members need.
 - A record's fields are in the order that their variables were declared.
 - Calls with the same targets share one dispatcher.
+- Two tags share a variant only if one variable, store or expression can have both, or other tags link them that way. Being passed to calls that go `nowhere` doesn't join them.
 - Both arms of a branch are taken to be possible, whatever its condition.
 - Any primitive may return plain data, so a call of what a primitive returned always needs a check.

@@ -85,15 +85,23 @@ A chain, a recursive group or a store of 100,000 functions takes under a second.
 ## What's proved, and what's tested
 The rewritten program has no function values, because its type has no way to write one.
 
-Proved, for every flow graph on which the pass returns:
-- The solver follows every value along every edge and through every call that it fits. It puts no value anywhere that it could have left out.
-- The plan for a call covers each function that was found to reach it and takes its number of arguments, and no other. It has a dispatcher only if there are two or more, and a check just when something else can arrive.
-- Each tag is put in exactly one variant, and tags that were found to reach the same place are in the same one.
+The proofs start from the *resolved* program, which is yours with its variables numbered, its literals lifted out and their captures listed. They're about the calls of `rewrite` that return, with a `routes` that has no effects.
 
-Finding the captures, turning a program into its flow graph, and writing the plans and variants into the result are only tested. So are these, on examples and on generated programs:
-- The rewritten program runs the same primitives on the same values in the same order, and ends with the same result or failure. Two separate interpreters are compared.
-- As it runs, a call with no check only gets its targets, and a record is only in places of its variant.
-- Each call has exactly the targets that a plain, separate 0-CFA finds.
-- Each literal has its own origin.
+### Proved
+- **The result is the resolved program,** expression for expression, with a record in place of each literal and a target for each call. A record's fields are the captures that were listed for its function, and so are its case's.
+- **The analysis misses nothing.** In main and in each function that's called, it follows every value through variables, branches, arguments, results and all of a primitive's routes. [passes/found.stet](passes/found.stet) states those rules.
+- **A call covers just the functions that were found to reach it** and take its number of arguments. It's direct if there's one, has a dispatcher only if there are more, and has a check just when something else can arrive.
+- **A call can enter any of its targets.** They all have bodies, take its arguments, and are in one variant.
+- **Each tag has one case, in one variant.** Each variable, store and result has the variant of all the tags that were found to reach it, and has none if none were.
+- **Nothing is added to what the flow graph calls for.** The solver puts no value anywhere, and gives no function a body, that it could have left out. Two tags share a variant only if they must, for each of the graph's places to have just one.
 
-That records have no spare fields, and that tags which can't meet are kept apart, are tested on examples alone. It isn't proved that the passes end or never panic.
+Those proofs need each variable to be bound to one thing, and each call to have its own number. Both are checked on every call of `rewrite`, which would panic otherwise. The proofs don't look at what a primitive is, and were run with Int and with the primitives of the demo and of test/large.stet.
+
+### Only tested
+These are tried on examples and on generated programs:
+- **Resolving.** Each literal's origin and captures are what a plain reading of the source gives, so a record has no spare fields. A body uses only what's in scope.
+- **That the rules of the analysis fit real runs.** The rewritten program runs the same primitives on the same values in the same order, and ends with the same result or failure. Two separate interpreters are compared. As it runs, a call with no check only gets its targets, and a record is only in places of its variant.
+- **That the flow graph has no spare edges or places.** The calls' targets and the variants are exactly those that a plain, separate 0-CFA finds.
+- Each dispatcher is called, and no two have the same cases.
+
+Which programs are refused, and the listing, are tested on examples alone. It isn't proved that the passes end or never panic.

@@ -28,7 +28,11 @@ pub fn rewrite<P: Owned + Copy>(
   routes: fn(P, Size) -> List<Route>,
 ) -> target.Program<P> fails Invalid {
   claim fails == (resolve.resolve failed _ or trace.trace failed _)
+
+  // No record or call names a function that it doesn't fit.
   claim if succeeds { consistency.is_consistent(result) }
+
+  // The analysis misses nothing in the resolved program, and the result does just what it found.
   claim if succeeds {
     last resolve.resolve<P>(given) returned before
       and identical(given, program)

@@ -33,6 +33,7 @@ pub spec fn is_rewriting<P: Owned>(
     }
 }
 
+// What an expression's records and calls are compared with.
 pub spec data Context<P: Owned> {
   functions: List<resolve.Function<P>>,
   found: Found,
