@@ -201,3 +201,23 @@ test "tags share a variant just when a textbook analysis finds that they must" (
   variants = stored_functions.rewrite(program, lisp.routes).variants
   expect variants.map(variant => variant.cases.map(case => case.tag)) == model.variants()
 }
+
+// The model only knows the places of the code that's called, and no other code is kept.
+test "a place has a variant just when a textbook analysis finds a function there" (seed: u64) {
+  program = generate.program(seed)
+  resolved = resolve.resolve(program)
+  var model = Model { program: resolved }
+  model.settle()
+
+  rewritten = stored_functions.rewrite(program, lisp.routes)
+  for place, values in model.known {
+    variant = match place {
+      :variable(id) => rewritten.variables[id].variant
+      :returned(tag) => rewritten.functions[tag].returns
+      :cells(kind) => rewritten.stores.get(kind)
+      :callee(_) => continue
+    }
+
+    expect variant == tags_in(values).first().map(tag => rewritten.functions[tag].variant)
+  }
+}
