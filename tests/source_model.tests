@@ -4,10 +4,10 @@ import ./machine { Machine, Run, Stop, Value }
 import ../source { Expr, Function }
 
 type Scope = List<(Text, Frozen<Value<Closure>>)>
-type Group = List<(Text, Function<Op>)>
+type Group = Frozen<List<(Text, Function<Op>)>>
 
 // The group is what was declared along with a recursive function, and is empty for any other.
-type Closure { function: Function<Op>, scope: Scope, group: Group }
+type Closure { function: Function<Op>, scope: Frozen<Scope>, group: Group }
 
 pub fn run(program: Expr<Op>) -> Run {
   var machine = Machine<Closure> {}
@@ -25,7 +25,8 @@ fn evaluate(edit machine: Machine<Closure>, expr: Expr<Op>, scope: Scope) -> Val
       values = arguments.map(argument => evaluate(edit machine, argument, scope))
       machine.apply(op, values)
     }
-    :function(function) => :function(Closure { function, scope, group: [] })
+    :function(function) =>
+      :function(Closure { function, scope: Frozen.of(scope), group: Frozen.of([]) })
     :call(callee, arguments) => {
       called = evaluate(edit machine, callee, scope)
       values = arguments.map(argument => evaluate(edit machine, argument, scope))
@@ -47,7 +48,7 @@ fn evaluate(edit machine: Machine<Closure>, expr: Expr<Op>, scope: Scope) -> Val
         match statement {
           :bind(name, value) => inner.push((name, Frozen.of(evaluate(edit machine, value, inner))))
           :run(effect) => _ = evaluate(edit machine, effect, inner)
-          :recursive(group) => inner = with_group(inner, group)
+          :recursive(group) => inner = with_group(Frozen.of(inner), Frozen.of(group))
         }
       }
 
@@ -56,9 +57,9 @@ fn evaluate(edit machine: Machine<Closure>, expr: Expr<Op>, scope: Scope) -> Val
   }
 }
 
-fn with_group(scope: Scope, group: Group) -> Scope {
-  var inner = copy scope
-  for (name, function) in group {
+fn with_group(scope: Frozen<Scope>, group: Group) -> Scope {
+  var inner = copy scope.value
+  for (name, function) in group.value {
     inner.push((name, Frozen.of(:function(Closure { function, scope, group }))))
   }
 
