@@ -113,3 +113,15 @@ test "a refusal names the nearest literal, if there is one" {
   outside = resolve.resolve(lisp.parse("(do (fn () 1) (print))"))
   expect trace(outside, lisp.routes) fails Invalid { inside: none, .. }
 }
+
+// How many values the solver keeps for a program. Its time and its memory go by this.
+fn cost(text: Str) -> Int {
+  traced = trace(resolve.resolve(lisp.parse(text)), lisp.routes)
+  flow.solve(traced.graph).values.sum(values => values.size)
+}
+
+test "handlers that all call what's in one store cost no more each, however many there are" {
+  callee = each("(get.a c)", "(print (get.a c))", "(get_or.a c 0 0)", "(if c (get.a c) 0)")
+  handlers = "(set.a c (fn () ({callee})))".repeat(200)
+  expect cost("(do (let c (cell.a 0)) {handlers} ({callee}))") <= 10 * 200
+}
