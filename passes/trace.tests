@@ -125,3 +125,38 @@ test "handlers that all call what's in one store cost no more each, however many
   handlers = "(set.a c (fn () ({callee})))".repeat(200)
   expect cost("(do (let c (cell.a 0)) {handlers} ({callee}))") <= 10 * 200
 }
+
+// An expression with no literal in it. The variables f and g are functions.
+type Use =
+  | f
+  | g
+  | number
+  | get
+  | get_or(Use)
+  | set(Use)
+  | print(Use)
+  | select(Use, Use)
+  | branch(Use, Use)
+  | call(Use, Use)
+  | named(Use)
+
+fn written(use: Use) -> Text {
+  match use {
+    :f => "f"
+    :g => "g"
+    :number => "1"
+    :get => "(get.a 0)"
+    :get_or(other) => "(get_or.a 0 0 {written(other)})"
+    :set(value) => "(set.a 0 {written(value)})"
+    :print(value) => "(print {written(value)})"
+    :select(a, b) => "(select 0 {written(a)} {written(b)})"
+    :branch(a, b) => "(if 0 {written(a)} {written(b)})"
+    :call(callee, argument) => "({written(callee)} {written(argument)})"
+    :named(value) => "(do (let v {written(value)}) v)"
+  }
+}
+
+test "an expression with no literal costs nothing more when it's written again" (use: Use) {
+  start = "(let f (fn (x) x)) (let g (fn (x) x)) (cell.a f)"
+  expect cost("(do {start} {written(use)} {written(use)})") == cost("(do {start} {written(use)})")
+}
