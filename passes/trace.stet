@@ -1,7 +1,8 @@
 // The second pass. It describes a program as a flow graph.
 //
-// An expression whose values are exactly another's shares that one's node. That loses nothing, and
-// it means that a thousand calls of what's in one store are analyzed once.
+// An expression whose values are exactly another's shares that one's node, and so do choices among
+// the same things. That loses nothing, and it means that a thousand calls of what's in one store
+// are analyzed once.
 import ./flow { Edge, Node, Value }
 import ./found { Found }
 import ./resolve { Expr, Site }
@@ -81,6 +82,8 @@ type Tracer {
   inside: Text? = none,
   // The call that's shared by all sites with this callee and this many arguments.
   shared_calls: Map<(Node, Size), Node> = Map(),
+  // The node that's shared by all choices among these nodes.
+  shared_joins: Map<(Node, Node), Node> = Map(),
 }
 
 fn Tracer.new(function_count: Size) -> Tracer {
@@ -261,8 +264,6 @@ fn Tracer.route(edit self, route: Route, arguments: [Node], output: Node) -> Nod
   }
 
   match route.to {
-    // A store holds plain data too, so it can stand for both.
-    :returned if output == plain_node and route.from is :store(_) => from
     :returned => @join(output, from)
     :store(name) => {
       @add_edge(from, @store(name))
@@ -330,7 +331,10 @@ fn Tracer.join(edit self, a: Node, b: Node) -> Node {
   }
 
   if a == b { return a }
-  joined = @new_place()
+  if not @shared_joins.has((a, b)) { @shared_joins[(a, b)] = @new_place() }
+  joined = @shared_joins[(a, b)]
+
+  // Each body has the edges for itself, since it may be the only one that's called.
   @add_edge(a, joined)
   @add_edge(b, joined)
   joined

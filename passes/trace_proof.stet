@@ -9,9 +9,8 @@ spec fn Tracer.is_valid(self) -> Bool {
       @traced.places.has(node) and @traced.graph.seeds.has((node, :function(tag)))
     })
     and (every _, node in @traced.variables { @traced.places.has(node) })
-    and (every _, node in @traced.stores {
-      @traced.places.has(node) and @traced.graph.edges.has(Edge { from: plain_node, to: node })
-    })
+    and (every _, node in @traced.stores { @traced.places.has(node) })
+    and (every _, node in @shared_joins { @traced.places.has(node) })
     and (every node, call in @traced.graph.calls {
       node < @traced.graph.node_count
         and @traced.places.has(node)

@@ -15,6 +15,7 @@ fn routes(op: Op, _argument_count: Size) -> List<Route> {
 }
 
 fn constant() -> Expr<Op> { :primitive(:constant, []) }
+fn fetch() -> Expr<Op> { :primitive(:fetch, []) }
 fn call(name: Str, take argument: Expr<Op>) -> Expr<Op> { :call(:variable(name), [argument]) }
 fn function(take body: Expr<Op>) -> Function<Op> { Function { parameters: ["x"], body } }
 
@@ -40,17 +41,16 @@ fn ring(count: Size) -> Expr<Op> {
   :block([:bind("y", constant()), :recursive(members)], call("f0", constant()))
 }
 
-// Every function is kept in one store, and calls what's there.
-fn handlers(count: Size) -> Expr<Op> {
-  fire = Expr<Op>.call(:primitive(:fetch, []), [constant()])
+// Every function is kept in one store, and calls the callee.
+fn handlers(count: Size, callee: Expr<Op>) -> Expr<Op> {
+  fire = Expr<Op>.call(callee, [constant()])
   :block(List.filled(count, :run(:primitive(:keep, [:function(function(fire))]))), fire)
 }
 
 // Every function reaches every other's parameter, and is called there. It's the worst case.
 fn tangle(count: Size) -> Expr<Op> {
-  fetch = Expr<Op>.primitive(:fetch, [])
   keep = Statement<Op>.run(:primitive(:keep, [:function(function(call("x", :variable("x"))))]))
-  :block(List.filled(count, keep), :call(fetch, [fetch]))
+  :block(List.filled(count, keep), :call(fetch(), [fetch()]))
 }
 
 fn nested(wrap: fn(take Expr<Op>) -> Expr<Op>) -> Expr<Op> {
@@ -79,7 +79,9 @@ fn main() {
   chained = timed("a chain of 100,000", chain(100_000))
   check(chained.dispatchers.is_empty() and chained.functions.all(each => each.body is not none))
   check(timed("a ring of 100,000", ring(100_000)).functions.all(each => each.captures == [0]))
-  check(has_one_dispatcher(timed("100,000 handlers", handlers(100_000)), 100_000))
+  check(has_one_dispatcher(timed("100,000 handlers", handlers(100_000, fetch())), 100_000))
+  guarded = handlers(100_000, :branch(constant(), fetch(), constant()))
+  check(has_one_dispatcher(timed("100,000 guarded handlers", guarded), 100_000))
   check(has_one_dispatcher(timed("a tangle of 300", tangle(300)), 300))
 
   _ = timed("nested primitives", nested((take inner) => :primitive(:keep, [inner])))
