@@ -160,3 +160,17 @@ test "an expression with no literal costs nothing more when it's written again" 
   start = "(let f (fn (x) x)) (let g (fn (x) x)) (cell.a f)"
   expect cost("(do {start} {written(use)} {written(use)})") == cost("(do {start} {written(use)})")
 }
+
+test "a choice among many functions costs no more for each, however many there are" {
+  routes = List.filled_by(200, at => Route { from: :argument(at), to: :returned })
+  expect routed_cost(:primitive(routes, List.filled(200, literal()))) <= 3 * 200
+
+  var ladder = literal()
+  for _ in 1..200 { ladder = :branch(:primitive([], []), literal(), ladder) }
+  expect routed_cost(ladder) <= 3 * 200
+}
+
+fn routed_cost(program: Routed) -> Int {
+  traced = trace(resolve.resolve(program), (own, _) => own)
+  flow.solve(traced.graph).values.sum(values => values.size)
+}
