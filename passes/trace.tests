@@ -174,3 +174,37 @@ fn routed_cost(program: Routed) -> Int {
   traced = trace(resolve.resolve(program), (own, _) => own)
   flow.solve(traced.graph).values.sum(values => values.size)
 }
+
+// The ways to give one of several literals. A switch is a primitive that returns any argument.
+type Choice = one | branch(Choice, Choice) | block(Choice) | switch(List<Choice>)
+
+fn tree(choice: Choice) -> Routed {
+  match choice {
+    :one => literal()
+    :branch(a, b) => :branch(:primitive([], []), tree(a), tree(b))
+    :block(last) => :block([], tree(last))
+    :switch(cases) => :primitive(
+      List.filled_by(cases.size, at => Route { from: :argument(at), to: :returned }),
+      cases.map(tree),
+    )
+  }
+}
+
+// What's needed: each literal, or a switch's plain data, is kept once for itself, once for the
+// whole choice, and once for each primitive's argument that it's in.
+fn needed_cost(choice: Choice, switches_around: Int = 0) -> Int {
+  match choice {
+    :one => 2 + switches_around
+    :branch(a, b) => needed_cost(a, switches_around) + needed_cost(b, switches_around)
+    :block(last) => needed_cost(last, switches_around)
+    :switch(cases) =>
+      1 + switches_around + cases.sum(case => needed_cost(case, switches_around + 1))
+  }
+}
+
+test "no value is kept for a part of a choice, unless that's a primitive's argument" (
+  choice: Choice,
+) {
+  // One more is for plain data itself.
+  expect routed_cost(tree(choice)) <= needed_cost(choice) + 1
+}
