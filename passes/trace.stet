@@ -82,8 +82,8 @@ type Tracer {
   inside: Text? = none,
   // The call that's shared by all sites with this callee and this many arguments.
   shared_calls: Map<(Node, Size), Node> = Map(),
-  // The node that's shared by all choices among these nodes.
-  shared_joins: Map<(Node, Node), Node> = Map(),
+  // The node that's shared by all choices among these nodes, which are in rising order.
+  shared_joins: Map<List<Node>, Node> = Map(),
 }
 
 fn Tracer.new(function_count: Size) -> Tracer {
@@ -161,24 +161,43 @@ fn Tracer.expression<P: Owned>(
   claim if is_ready and succeeds { grew(old self, self) and @traced.places.has(result) }
   claim if is_ready and succeeds { @has_traced(expr, result, routes) }
 
+  var sources = List<Node>()
+  @gather(expr, edit sources, routes)
+  @join(sources)
+}
+
+// Traces an expression, and adds the nodes that its values come from. A part of a choice gets no
+// node of its own, or a choice among n functions would keep n²/2 values.
+fn Tracer.gather<P: Owned>(
+  edit self,
+  expr: Expr<P>,
+  edit sources: List<Node>,
+  routes: fn(P, Size) -> List<Route>,
+) {
+  spec is_ready = (old self).is_valid() and (old self).are_places(old sources)
+
+  claim if is_ready and succeeds { grew(old self, self) and @has_added(old sources, sources) }
+  claim if is_ready and succeeds { @has_gathered(expr, sources, routes) }
+
   match expr {
-    :variable(variable) => @traced.variables[variable]
+    :variable(variable) => sources.push(@traced.variables[variable])
     :primitive(primitive, arguments) => {
       nodes = @expressions(arguments, routes)
-      @primitive(routes(primitive, arguments.size), nodes)
+      @primitive(routes(primitive, arguments.size), nodes, edit sources)
     }
-    :function(tag) => @literals[tag]
+    :function(tag) => sources.push(@literals[tag])
     :call(site, callee, arguments) => {
       called = @expression(callee, routes)
-      @call(site, called, @expressions(arguments, routes))
+      sources.push(@call(site, called, @expressions(arguments, routes)))
     }
     :branch(condition, yes, no) => {
       _ = @expression(condition, routes)
-      @join(@expression(yes, routes), @expression(no, routes))
+      @gather(yes, edit sources, routes)
+      @gather(no, edit sources, routes)
     }
     :block(statements, last) => {
       @statements(statements, routes)
-      @expression(last, routes)
+      @gather(last, edit sources, routes)
     }
   }
 }
@@ -191,6 +210,7 @@ fn Tracer.expressions<P: Owned>(
   spec is_ready = (old self).is_valid()
 
   claim if is_ready and succeeds { grew(old self, self) and result.size == exprs.size }
+  claim if is_ready and succeeds { @are_places(result) }
   claim if is_ready and succeeds {
     every i, node in result { @has_traced(exprs[i], node, routes) }
   }
@@ -226,35 +246,31 @@ fn Tracer.statements<P: Owned>(
   }
 }
 
-fn Tracer.primitive(edit self, routes: [Route], arguments: [Node]) -> Node {
+fn Tracer.primitive(edit self, routes: [Route], arguments: [Node], edit sources: List<Node>) {
   spec is_ready = (old self).is_valid()
+    and (old self).are_places(arguments)
+    and (old self).are_places(old sources)
 
-  claim if is_ready and succeeds {
-    grew(old self, self) and @takes_routes(routes, arguments, result)
-  }
+  claim if is_ready and succeeds { grew(old self, self) and @has_added(old sources, sources) }
+  claim if is_ready and succeeds { @takes_routes(routes, arguments, sources) }
 
-  var output = plain_node
+  sources.push(plain_node)
   for at, route in routes {
-    invariant if is_ready {
-      grew(old self, self) and @takes_routes(routes[..at], arguments, output)
-    }
+    invariant if is_ready { grew(old self, self) and @has_added(old sources, sources) }
+    invariant if is_ready { @takes_routes(routes[..at], arguments, sources) }
 
-    output = @route(route, arguments, output)
+    @route(route, arguments, edit sources)
   }
-
-  output
 }
 
-// Returns the primitive's output, now that it has this route too.
-fn Tracer.route(edit self, route: Route, arguments: [Node], output: Node) -> Node {
-  spec is_ready = (old self).is_valid() and (old @traced).places.has(output)
+fn Tracer.route(edit self, route: Route, arguments: [Node], edit sources: List<Node>) {
+  spec is_ready = (old self).is_valid()
+    and (old self).are_places(arguments)
+    and (old self).are_places(old sources)
 
-  claim if is_ready and succeeds { grew(old self, self) and @traced.places.has(result) }
+  claim if is_ready and succeeds { grew(old self, self) and @has_added(old sources, sources) }
   claim every found: Found {
-    if is_ready and succeeds and @leads_to(found) {
-      takes_route(found, route, arguments, result)
-        and flow.carries(found.solution.values, output, result)
-    }
+    if is_ready and succeeds and @leads_to(found) { takes_route(found, route, arguments, sources) }
   }
 
   from = match route.from {
@@ -264,11 +280,8 @@ fn Tracer.route(edit self, route: Route, arguments: [Node], output: Node) -> Nod
   }
 
   match route.to {
-    :returned => @join(output, from)
-    :store(name) => {
-      @add_edge(from, @store(name))
-      output
-    }
+    :returned => sources.push(from)
+    :store(name) => @add_edge(from, @store(name))
   }
 }
 
@@ -319,24 +332,31 @@ fn Tracer.shared_call(edit self, callee: Node, argument_count: Size) -> Node {
   node
 }
 
-fn Tracer.join(edit self, a: Node, b: Node) -> Node {
-  spec is_ready = (old self).is_valid() and (old @traced).places.has(a)
+// Returns a node that has all the values of these.
+fn Tracer.join(edit self, sources: [Node]) -> Node {
+  spec is_ready = (old self).is_valid() and (old self).are_places(sources)
 
   claim if is_ready { grew(old self, self) and @traced.places.has(result) }
   claim every found: Found {
     if is_ready and @leads_to(found) {
-      flow.carries(found.solution.values, a, result)
-        and flow.carries(found.solution.values, b, result)
+      every source in sources { flow.carries(found.solution.values, source, result) }
     }
   }
 
-  if a == b { return a }
-  if not @shared_joins.has((a, b)) { @shared_joins[(a, b)] = @new_place() }
-  joined = @shared_joins[(a, b)]
+  if sources is [only] { return only }
+  var key = sources.sorted()
+  key.dedup()
+  if not @shared_joins.has(key) { @shared_joins[key] = @new_place() }
+  joined = @shared_joins[key]
 
   // Each body has the edges for itself, since it may be the only one that's called.
-  @add_edge(a, joined)
-  @add_edge(b, joined)
+  for at, source in sources {
+    invariant if is_ready { grew(old self, self) and @traced.places.has(joined) }
+    invariant every from in sources[..at] { @edges.has(Edge { from, to: joined }) }
+
+    @add_edge(source, joined)
+  }
+
   joined
 }
 

@@ -56,6 +56,19 @@ spec fn Tracer.leads_to(self, found: Found) -> Bool {
     and flow.carries_all(found.solution.values, @edges)
 }
 
+spec fn Tracer.are_places(self, nodes: [Node]) -> Bool {
+  every node in nodes { @traced.places.has(node) }
+}
+
+// Whether a list of sources has only gained places.
+spec fn Tracer.has_added(self, before: [Node], after: [Node]) -> Bool {
+  @are_places(after) and every node in before { after.has(node) }
+}
+
+spec fn in_sources(found: Found, sources: [Node], value: Value) -> Bool {
+  any node in sources { found.in_node(node, value) }
+}
+
 spec fn starts_route(found: Found, from: source.From, arguments: [Node], value: Value) -> Bool {
   match from {
     :argument(at) => at < arguments.size and found.in_node(arguments[at], value)
@@ -64,22 +77,21 @@ spec fn starts_route(found: Found, from: source.From, arguments: [Node], value: 
 }
 
 // Whether all that's at the start of a route is at its end too.
-spec fn takes_route(found: Found, route: Route, arguments: [Node], output: Node) -> Bool {
+spec fn takes_route(found: Found, route: Route, arguments: [Node], sources: [Node]) -> Bool {
   every value: Value {
     if starts_route(found, route.from, arguments, value) {
       match route.to {
-        :returned => found.in_node(output, value)
+        :returned => in_sources(found, sources, value)
         :store(name) => found.in_store(name, value)
       }
     }
   }
 }
 
-spec fn Tracer.takes_routes(self, routes: [Route], arguments: [Node], output: Node) -> Bool {
-  @traced.places.has(output) and every found: Found {
+spec fn Tracer.takes_routes(self, routes: [Route], arguments: [Node], sources: [Node]) -> Bool {
+  sources.has(plain_node) and every found: Found {
     if @leads_to(found) {
-      found.in_node(output, :plain)
-        and every route in routes { takes_route(found, route, arguments, output) }
+      every route in routes { takes_route(found, route, arguments, sources) }
     }
   }
 }
@@ -117,6 +129,21 @@ spec fn Tracer.has_traced<P: Owned>(
 ) -> Bool {
   every found: Found {
     if @leads_to(found) { found.gives(expr, node, routes) }
+  }
+}
+
+spec fn Tracer.has_gathered<P: Owned>(
+  self,
+  expr: Expr<P>,
+  sources: [Node],
+  routes: fn(P, Size) -> List<Route>,
+) -> Bool {
+  every found: Found {
+    if @leads_to(found) {
+      found.follows(expr, routes) and every value: Value {
+        if found.may_give(expr, value, routes) { in_sources(found, sources, value) }
+      }
+    }
   }
 }
 

@@ -4,13 +4,14 @@ import ../source { Expr, Function, Route, Statement, max_nesting }
 import ../stored_functions
 import ../target { Program }
 
-type Op = constant | keep | fetch
+type Op = constant | keep | fetch | switch
 
-fn routes(op: Op, _argument_count: Size) -> List<Route> {
+fn routes(op: Op, argument_count: Size) -> List<Route> {
   match op {
     :constant => []
     :keep => [Route { from: :argument(0), to: :store("kept") }]
     :fetch => [Route { from: :store("kept"), to: :returned }]
+    :switch => List.filled_by(argument_count, at => Route { from: :argument(at), to: :returned })
   }
 }
 
@@ -45,6 +46,11 @@ fn ring(count: Size) -> Expr<Op> {
 fn handlers(count: Size, callee: Expr<Op>) -> Expr<Op> {
   fire = Expr<Op>.call(callee, [constant()])
   :block(List.filled(count, :run(:primitive(:keep, [:function(function(fire))]))), fire)
+}
+
+// One primitive may return any of the functions, and what it returns is called.
+fn switch(count: Size) -> Expr<Op> {
+  :call(:primitive(:switch, List.filled(count, :function(function(constant())))), [constant()])
 }
 
 // Every function reaches every other's parameter, and is called there. It's the worst case.
@@ -82,6 +88,7 @@ fn main() {
   check(has_one_dispatcher(timed("100,000 handlers", handlers(100_000, fetch())), 100_000))
   guarded = handlers(100_000, :branch(constant(), fetch(), constant()))
   check(has_one_dispatcher(timed("100,000 guarded handlers", guarded), 100_000))
+  check(has_one_dispatcher(timed("a switch of 100,000", switch(100_000)), 100_000))
   check(has_one_dispatcher(timed("a tangle of 300", tangle(300)), 300))
 
   _ = timed("nested primitives", nested((take inner) => :primitive(:keep, [inner])))
