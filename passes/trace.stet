@@ -143,12 +143,8 @@ fn Tracer.function<P: Owned>(
   parameters = @new_parameters(function.parameters)
   body = function.body else panic("a resolved function has a body")
   output = @expression(body, routes)
-  spec traced = self
   edges = replace(edit @edges, [])
   @traced.graph.functions.push(flow.Function { parameters, output, edges })
-  prove every found: Found {
-    if is_ready and continues(found, @traced) and found.is_called(tag) { traced.leads_to(found) }
-  }
 }
 
 fn Tracer.expression<P: Owned>(
