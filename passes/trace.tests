@@ -114,11 +114,11 @@ test "a refusal names the nearest literal, if there is one" {
   expect trace(outside, lisp.routes) fails Invalid { inside: none, .. }
 }
 
-// How many values the solver keeps for a program. Its time and its memory go by this.
-fn cost(text: Str) -> Int {
-  traced = trace(resolve.resolve(lisp.parse(text)), lisp.routes)
-  flow.solve(traced.graph).values.sum(values => values.size)
-}
+// How many values the solver keeps. That's most of the memory that a large program takes.
+fn Traced.cost(self) -> Int { flow.solve(@graph).values.sum(values => values.size) }
+
+fn cost(text: Str) -> Int { trace(resolve.resolve(lisp.parse(text)), lisp.routes).cost() }
+fn routed_cost(program: Routed) -> Int { trace(resolve.resolve(program), (own, _) => own).cost() }
 
 test "handlers that all call what's in one store cost no more each, however many there are" {
   callee = each("(get.a c)", "(print (get.a c))", "(get_or.a c 0 0)", "(if c (get.a c) 0)")
@@ -168,11 +168,6 @@ test "a choice among many functions costs no more for each, however many there a
   var ladder = literal()
   for _ in 1..200 { ladder = :branch(:primitive([], []), literal(), ladder) }
   expect routed_cost(ladder) <= 3 * 200
-}
-
-fn routed_cost(program: Routed) -> Int {
-  traced = trace(resolve.resolve(program), (own, _) => own)
-  flow.solve(traced.graph).values.sum(values => values.size)
 }
 
 // The ways to give one of several literals. A switch is a primitive that returns any argument.
