@@ -60,7 +60,9 @@ main = {
 | `origins` | For each tag, its literal's label, its name and the literal around it. |
 | `variables`, `stores`, `returns` | Which variant each place holds, for a target that needs types. |
 
-`rewrite` fails with `source.Invalid` for an unbound variable, a name that's declared twice at once, a route from an argument that isn't there, or nesting more than 4,096 deep. A block is one level, however long it is. That depth fits a native program's stack, and may not fit a browser's.
+`rewrite` fails with `source.Invalid` for an unbound variable, a name that's declared twice at once, a route from an argument that isn't there, or nesting more than 4,096 deep. A block is one level, however long it is.
+
+That depth fits a native program's stack, with primitives of up to 2 KB. With less stack, `rewrite` panics before it gets there, so limit the depth yourself. In the worst shape, about 500 levels fit in Wasm, and 1,000 in JavaScript or on a host's thread of 1 MiB.
 
 ## Primitives that hold functions
 If a primitive can keep a function or hand one back, give it routes. A *store* is your name for all the places of one kind, such as a field or the items of a list.
@@ -80,7 +82,14 @@ A call has `needs_check` if plain data or a function with another number of para
 ## Precision and speed
 The analysis is 0-CFA, and skips functions that are never called. It has one answer for each parameter, so if `map` is given two functions anywhere, the call inside it has a dispatcher with both.
 
-A chain, a recursive group or a store of 100,000 functions takes under a second. The worst case is cubic, when every function reaches every other's parameter and is called there: 300 such functions take 0.3 s, and 1,000 take 20 s.
+A chain, a recursive group, a switch or a store of 100,000 functions takes under a second, if each captures little and few different places can hold them all. Otherwise the cost grows faster than the program:
+
+| Shape | Growth | Example |
+|-|-|-|
+| Many functions reach many variables, or many different choices | their product | 4,000 handlers that each call what's in their store, or else their own parameter: 12 s and 2.7 GB |
+| Primitives that return an argument are nested, and each adds a function | the square of the depth | 4,000 deep: 0.5 s and 500 MB |
+| A recursive group's members all reach each other, and each uses its own outer variable | its square, since every record has all those variables | 4,000 members: 2 s and 1.4 GB |
+| Every function reaches every other's parameter, and is called there | the cube, which is the worst case | 300 functions take 0.3 s, and 1,000 take 20 s |
 
 ## What's proved, and what's tested
 The rewritten program has no function values, because its type has no way to write one.
@@ -101,7 +110,9 @@ Those proofs need each variable to be bound to one thing, and each call to have 
 These are tried on examples and on generated programs:
 - **Resolving.** Each literal's origin and captures are what a plain reading of the source gives, so a record has no spare fields. A body uses only what's in scope.
 - **That the rules of the analysis fit real runs.** The rewritten program runs the same primitives on the same values in the same order, and ends with the same result or failure. Two separate interpreters are compared. As it runs, a call with no check only gets its targets, and a record is only in places of its variant.
-- **That the flow graph has no spare edges or places.** The calls' targets and the variants are exactly those that a plain, separate 0-CFA finds.
+- **That the flow graph has no spare edges or places.** The calls' targets, the variants, and the variant of each place in code that's called are exactly those that a plain, separate 0-CFA finds.
+- **Which programs are refused.** It's just those in which a plain reading finds a mistake, and the reason given is one of them.
 - Each dispatcher is called, and no two have the same cases.
+- The analysis keeps no more values for an expression that's repeated, or for the parts of a choice.
 
-Which programs are refused, and the listing, are tested on examples alone. It isn't proved that the passes end or never panic.
+The limit on nesting, and the listing, are tested on examples alone. It isn't proved that the passes end or never panic.
