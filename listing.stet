@@ -1,7 +1,8 @@
 // Writes a rewritten program as text for people to read.
 //
 // `add#1` is tag 1, whose literal was named add, and `n.2` is variable 2. A record's fields are in
-// square brackets, and a call that needs a check has a question mark.
+// square brackets, and a call that needs a check has a question mark. `k: box V1` is a field of
+// variant 1 that needs a pointer.
 
 pub module
 
@@ -33,12 +34,22 @@ pub fn text<P: Owned>(program: Program<P>, show: fn(P) -> Text) -> Text {
 type Writer<P: Owned> { program: read Program<P>, out: Text = "", indent: Size = 0 }
 
 fn Writer.variant(edit self, id: VariantId, variant: target.Variant) {
-  cases = variant.cases.map(case => "{@tag(case.tag)}[{case.fields.map(field_text).join(", ")}]")
+  cases = variant.cases.map(case => @case(case))
   @out.add("variant V{id} = {cases.join(" | ")}\n")
 }
 
-fn field_text(field: target.Variable) -> Text {
-  if field.variant is some(id) { "{field.name}: V{id}" } else { field.name }
+fn Writer.case(self, case: target.Case) -> Text {
+  fields = List.filled_by(case.fields.size, at => {
+    // A program that its caller built may have no layout.
+    field_text(case.fields[at], is_boxed: @program.boxed.get(case.tag)?.get(at) == true)
+  })
+
+  "{@tag(case.tag)}[{fields.join(", ")}]"
+}
+
+fn field_text(field: target.Variable, is_boxed: Bool) -> Text {
+  id = field.variant else return field.name
+  if is_boxed { "{field.name}: box V{id}" } else { "{field.name}: V{id}" }
 }
 
 // allow(may-not-terminate): each call is on a part of the tree, whose depth `rewrite` has limited.

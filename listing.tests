@@ -17,7 +17,7 @@ test "a listing shows the variants, the dispatchers and each kind of expression"
 
   expect listed.lines() == [
     "variant V0 = sum#0[]",
-    "variant V1 = #1[n, k: V1] | #3[]",
+    "variant V1 = #1[n, k: box V1] | #3[]",
     "variant V2 = #2[]",
     "dispatcher D0 = #1 | #3",
     "fn sum#0[](n.1, k.2) = \{",
@@ -33,4 +33,13 @@ test "a listing shows the variants, the dispatchers and each kind of expression"
     "  sum#0(sum.0, 10, #3[])",
     "}",
   ]
+}
+
+test "a listing marks only the boxed fields, and none in a program that has no layout" {
+  source = lisp.parse("(do (let f (fn () 1)) (let wrap (fn (k) (fn () (f k)))) (wrap (wrap 0)))")
+  program = stored_functions.rewrite(source, lisp.routes)
+  expect text(program, op => "{op}").lines().has("variant V2 = #2[f: V0, k: box V2]")
+  expect text(Program { ..program, boxed: [] }, op => "{op}")
+    .lines()
+    .has("variant V2 = #2[f: V0, k: V2]")
 }

@@ -28,6 +28,9 @@ pub data Program<P: Owned> {
   dispatchers: List<Dispatcher>,
   variants: List<Variant>,
   variables: List<Variable>,
+  // By tag, whether each of its case's fields needs a pointer. One does just when its variant is
+  // the one that it's in, or holds that one through any chain of fields.
+  boxed: List<List<Bool>> = [],
 }
 
 // The cases that the source has too mean what they do there.
@@ -70,7 +73,7 @@ pub data Function<P: Owned> {
 pub data Variable { name: Text, variant: VariantId? }
 
 // A new type, with a case for each of the tags that can end up in the same places. A field may be
-// of the variant that it's in, as when one continuation captures another.
+// of the variant that it's in, as when one continuation captures another, and is then boxed.
 pub data Variant { cases: List<Case> }
 
 // A case's fields are its function's captures, and have different names from each other.

@@ -2,6 +2,7 @@
 import ./flow
 import ./found { Found }
 import ./group { Groups }
+import ./layout
 import ./plan { Plans }
 import ./promises { Context }
 import ./resolve
@@ -30,15 +31,18 @@ pub fn emit<P: Owned + Copy>(
     variant: groups.held[traced.variables[id]],
   })
 
+  functions = List.filled_by(program.functions.size, tag => emitter.function(tag))
+  laid_out = layout.lay_out(functions, variables, groups.members.size)
   Program {
     main: emitter.expression(program.main),
     returns: groups.held[traced.output],
     stores: store_variants(traced.stores, groups),
-    functions: List.filled_by(program.functions.size, tag => emitter.function(tag)),
+    functions,
     origins: program.functions.map(function => function.origin),
     dispatchers: plans.dispatchers.keys(),
     variants: groups.members.map(tags => emitter.variant(tags, variables)),
     variables,
+    boxed: laid_out.boxed,
   }
 }
 
