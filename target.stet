@@ -31,6 +31,9 @@ pub data Program<P: Owned> {
   // By tag, whether each of its case's fields needs a pointer. One does just when its variant is
   // the one that it's in, or holds that one through any chain of fields.
   boxed: List<List<Bool>> = [],
+  // An order in which to declare the variants. Each comes once, after the variants of its unboxed
+  // fields, and where several could come next, the lowest-numbered does.
+  order: List<VariantId> = [],
 }
 
 // The cases that the source has too mean what they do there.

@@ -43,6 +43,7 @@ pub fn emit<P: Owned + Copy>(
     variants: groups.members.map(tags => emitter.variant(tags, variables)),
     variables,
     boxed: laid_out.boxed,
+    order: laid_out.order,
   }
 }
 

@@ -30,6 +30,19 @@ fn chain(count: Size) -> Expr<Op> {
   :block(statements, call("f", constant()))
 }
 
+// Each maker returns a record that holds one of the next maker's, so the variants have to be
+// declared from the last to the first.
+fn holders(count: Size) -> Expr<Op> {
+  maker = Expr<Op>.function(function(:function(Function { parameters: [], body: :variable("x") })))
+  var statements = List.filled_by(count, i => Statement<Op>.bind("m{i}", maker))
+  statements.push(:bind("held", constant()))
+  for i in reverse 0..count {
+    statements.push(:bind("held", call("m{i}", :variable("held"))))
+  }
+
+  :block(statements, constant())
+}
+
 // One recursive group, in which each function calls the next and only the last uses a variable.
 fn ring(count: Size) -> Expr<Op> {
   members = List.filled_by(count, i => {
@@ -84,6 +97,8 @@ fn has_one_dispatcher(program: Program<Op>, case_count: Size) -> Bool {
 fn main() {
   chained = timed("a chain of 100,000", chain(100_000))
   check(chained.dispatchers.is_empty() and chained.functions.all(each => each.body is not none))
+  held = timed("100,000 variants that each hold the next", holders(100_000))
+  check(held.order[100_000..] == List.filled_by(100_000, i => Size(199_999 - 2 * i)))
   check(timed("a ring of 100,000", ring(100_000)).functions.all(each => each.captures == [0]))
   check(has_one_dispatcher(timed("100,000 handlers", handlers(100_000, fetch())), 100_000))
   guarded = handlers(100_000, :branch(constant(), fetch(), constant()))

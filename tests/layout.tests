@@ -33,7 +33,28 @@ fn plain_boxed(program: Program<Op>) -> List<List<Bool>> {
   boxed
 }
 
-fn has_plain_layout(program: Program<Op>) -> Bool { program.boxed == plain_boxed(program) }
+// Takes the lowest variant that can be declared, again and again.
+fn plain_order(program: Program<Op>) -> List<VariantId> {
+  boxed = plain_boxed(program)
+  var order = List<VariantId>()
+  var left: List<VariantId> = List.filled_by(program.variants.size, id => id)
+  while not left.is_empty() {
+    at = left.find_where(id => program.variants[id].cases.all(case => {
+      List.filled_by(case.fields.size, i => i).all(i => {
+        held = case.fields[i].variant else return true
+        boxed[case.tag][i] or order.has(held)
+      })
+    })) else panic("a variant has no finite size")
+
+    order.push(left.remove(at))
+  }
+
+  order
+}
+
+fn has_plain_layout(program: Program<Op>) -> Bool {
+  program.boxed == plain_boxed(program) and program.order == plain_order(program)
+}
 
 test "a field of its own variant is boxed, and one that only holds such a variant isn't" {
   program = rewritten("""
@@ -47,11 +68,19 @@ test "a field of its own variant is boxed, and one that only holds such a varian
   expect program.variants[3].cases.map(case => case.tag) == [3, 4, 5]
   expect program.variants[1].cases[0].fields == [target.Variable { name: "p", variant: 3 }]
   expect program.boxed == [[], [false], [], [true, true], [], []]
+  expect program.order == [0, 2, 3, 1]
 }
 
 test "variants that hold each other are both boxed" {
   program = rewritten("(do (let a (fn (p) (fn () p))) (let b (fn (q) (fn (z) q))) (a (b (a 0))))")
   expect program.boxed == [[], [true], [], [true]]
+  expect program.order == [0, 1, 2, 3]
+}
+
+test "a variant that has just become ready goes before a higher one that was waiting" {
+  program = rewritten("(do (let a (fn (p) (fn () p))) (a (fn () 1)) (fn () 2))")
+  expect program.order == [0, 2, 1, 3]
+  expect rewritten("1").order == []
 }
 
 test "any program has the layout that a plain reading gives" (seed: u64) {
