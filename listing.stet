@@ -17,6 +17,11 @@ pub fn text<P: Owned>(program: Program<P>, show: fn(P) -> Text) -> Text {
     writer.out.add("dispatcher D{id} = {cases.join(" | ")}\n")
   }
 
+  for id in program.globals {
+    held = program.variables[id].variant.map(variant => ": V{variant}") else ""
+    writer.out.add("global {writer.variable(id)}{held}\n")
+  }
+
   for tag, function in program.functions {
     body = function.body else continue
     writer.out.add(

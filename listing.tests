@@ -43,3 +43,16 @@ test "a listing marks only the boxed fields, and none in a program that has no l
     .lines()
     .has("variant V2 = #2[f: V0, k: V2]")
 }
+
+test "a listing shows the globals, and where a helper's record is made afresh" {
+  source = lisp.parse("(do (let n 1) (let f (fn () n)) (let g f) ((fn () (g f))))")
+  program = stored_functions.rewrite(source, lisp.routes, lean_records: true)
+  expect text(program, op => "{op}").lines()[2..8] == [
+    "global n.0",
+    "global g.2: V0",
+    "fn #1[]() = \{",
+    "  let f.1 = f#0[]",
+    "  nowhere?(g.2, f.1)",
+    "}",
+  ]
+}

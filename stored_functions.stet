@@ -11,6 +11,7 @@ import ./passes/emit
 import ./passes/flow
 import ./passes/found { Found }
 import ./passes/group
+import ./passes/lean
 import ./passes/plan
 import ./passes/promises
 import ./passes/resolve
@@ -23,9 +24,15 @@ import ./target
 //
 // A primitive will get a record wherever it used to get a function. So it mustn't call one, compare
 // it or look inside it, and nor can whoever gets the program's result.
+//
+// With `lean_records`, no record has a field for a helper, which is a name that's bound directly to
+// a literal, or for any other variable that's declared outside every literal. A function makes a
+// helper's record afresh, and reads the others as globals. So no record may outlive its run of
+// main.
 pub fn rewrite<P: Owned + Copy>(
   program: source.Expr<P>,
   routes: fn(P, Size) -> List<Route>,
+  lean_records: Bool = false,
 ) -> target.Program<P> fails Invalid {
   claim fails == (resolve.resolve failed _ or trace.trace failed _)
 
@@ -34,7 +41,7 @@ pub fn rewrite<P: Owned + Copy>(
 
   // The analysis misses nothing in the resolved program, and the result does just what it found.
   claim if succeeds {
-    last resolve.resolve<P>(given) returned before
+    last resolve.resolve<P>(given, _) returned before
       and identical(given, program)
       and last trace.trace<P>(input, _) returned graphed
       and identical(input, before)
@@ -43,7 +50,8 @@ pub fn rewrite<P: Owned + Copy>(
       and promises.are_kept(result, before, Found { traced: graphed, solution: solved }, routes)
   }
 
-  resolved = resolve.resolve(program)
+  var resolved = resolve.resolve(program, lean_records)
+  if lean_records { lean.make_records(edit resolved) }
   traced = trace.trace(resolved, routes)
   solution = flow.solve(traced.graph)
   plans = plan.plan(traced.graph, solution)

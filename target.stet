@@ -28,6 +28,9 @@ pub data Program<P: Owned> {
   dispatchers: List<Dispatcher>,
   variants: List<Variant>,
   variables: List<Variable>,
+  // The variables that main binds and any body may read, even after their blocks have ended.
+  // They're in the order that they were declared, and there are none without lean records.
+  globals: List<VariableId> = [],
   // By tag, whether each of its case's fields needs a pointer. One does just when its variant is
   // the one that it's in, or holds that one through any chain of fields.
   boxed: List<List<Bool>> = [],
@@ -59,7 +62,8 @@ pub data Call<P: Owned> {
 }
 
 // What a literal's code becomes. A call binds the record's fields to the captures, and the
-// arguments to the parameters. The body can use those and what it binds itself, and nothing else.
+// arguments to the parameters. The body can use those, the globals and what it binds itself, and
+// nothing else.
 pub data Function<P: Owned> {
   // The variant that has this function's tag.
   variant: VariantId,

@@ -42,6 +42,7 @@ pub fn emit<P: Owned + Copy>(
     dispatchers: plans.dispatchers.keys(),
     variants: groups.members.map(tags => emitter.variant(tags, variables)),
     variables,
+    globals: program.globals,
     boxed: laid_out.boxed,
     order: laid_out.order,
   }

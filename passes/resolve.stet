@@ -3,6 +3,8 @@
 //
 // A record can't hold itself, so the functions of a recursive group don't capture each other. Each
 // one begins by making new records for those that it mentions, and captures what those need.
+//
+// For lean records it only lists what each literal mentions, and leaves the rest to lean.stet.
 import ../source { Invalid, Problem, max_nesting }
 import ../target { Origin, Tag, VariableId }
 
@@ -23,28 +25,38 @@ pub data Function<P: Owned> {
   origin: Origin,
   // In rising order.
   captures: List<VariableId> = [],
+  // For lean records, the outer variables that its own code names, outside any inner literal.
+  mentions: Set<VariableId> = Set(),
   parameters: List<VariableId> = [],
   // This is only none while the body is being resolved.
   body: Expr<P>? = none,
 }
 
+// A helper is bound directly to the literal with this tag. Any other variable is declared in main,
+// or is local to the literal with this tag.
+pub type Role = helper(Tag) | in_main | local(Tag)
+
 pub data Program<P: Owned> {
   main: Expr<P>,
   functions: List<Function<P>>,
-  // By variable.
+  // These two are by variable.
   names: List<Text>,
+  roles: List<Role>,
+  globals: List<VariableId> = [],
 }
 
-pub fn resolve<P: Owned + Copy>(program: source.Expr<P>) -> Program<P> fails Invalid {
-  var resolver = Resolver<P> {}
+pub fn resolve<P: Owned + Copy>(program: source.Expr<P>, is_lean: Bool = false) -> Program<P>
+    fails Invalid {
+  var resolver = Resolver<P> { is_lean }
   main = resolver.expression(program) catch TooDeep(_) { fail resolver.invalid(:too_deep) }
   names = resolver.bindings.map(binding => binding.name)
-  Program { main, functions: resolver.functions, names }
+  roles = resolver.bindings.map(binding => binding.role)
+  Program { main, functions: resolver.functions, names, roles }
 }
 
 // The level is the number of literals around the binding. A recursive group is known by its first
 // variable, and its others follow that one.
-type Binding { name: Text, level: Size, group: VariableId? = none }
+type Binding { name: Text, level: Size, role: Role, group: VariableId? = none }
 
 // A literal, and the variables from outside that it's been found to use. Its siblings are those of
 // its own recursive group, which may include itself.
@@ -56,6 +68,7 @@ type Uses {
 }
 
 type Resolver<P: Owned> {
+  is_lean: Bool,
   functions: List<Function<P>> = [],
   bindings: List<Binding> = [],
   site_count: Size = 0,
@@ -95,8 +108,9 @@ fn Resolver.block<P: Owned + Copy>(
     match statement {
       :bind(name, value) => {
         bound = @expression(value)
-        if bound is :function(tag) { @functions[tag].origin.name = name }
-        resolved.push(:bind(@declare(name), bound))
+        variable = @declare(name)
+        if bound is :function(tag) { @name_helper(variable, tag) }
+        resolved.push(:bind(variable, bound))
       }
       :run(effect) => resolved.push(:run(@expression(effect)))
       :recursive(members) => resolved.append(@group(members))
@@ -146,8 +160,8 @@ fn Resolver.group<P: Owned + Copy>(
   share_captures(edit found, first)
 
   for i, member in found {
+    @name_helper(first + i, member.tag)
     edit function = @functions[member.tag]
-    function.origin.name = members[i].0
     function.captures = member.captures.keys().sorted()
     if member.siblings.is_empty() { continue }
     body = function.body.take() else panic("the group's bodies have been resolved")
@@ -173,6 +187,11 @@ fn share_captures(edit members: [Uses], first: VariableId) {
   }
 }
 
+fn Resolver.name_helper(edit self, variable: VariableId, tag: Tag) {
+  @functions[tag].origin.name = @bindings[variable].name
+  @bindings[variable].role = :helper(tag)
+}
+
 fn Resolver.new_site(edit self) -> Site {
   @site_count += 1
   @site_count - 1
@@ -182,6 +201,11 @@ fn Resolver.new_site(edit self) -> Site {
 fn Resolver.use_variable(edit self, name: Str) -> VariableId {
   variable = @scope.get(name)?.last() else fail @invalid(:unbound_variable(name))
   Binding { level: bound_at, group, .. } = @bindings[variable]
+  if @is_lean {
+    if bound_at < @open.size { @functions[@open[@open.size - 1].tag].mentions.add(variable) }
+    return variable
+  }
+
   for level in reverse bound_at..@open.size {
     edit literal = @open[level]
     if group is not none and literal.group == group {
@@ -196,7 +220,8 @@ fn Resolver.use_variable(edit self, name: Str) -> VariableId {
 
 fn Resolver.declare(edit self, name: Str) -> VariableId {
   variable = @bindings.size
-  @bindings.push(Binding { name, level: @open.size })
+  role: Role = if @open.last() is some(literal) { :local(literal.tag) } else { :in_main }
+  @bindings.push(Binding { name, level: @open.size, role })
   @scope.get_or_insert(name, []).push(variable)
   variable
 }

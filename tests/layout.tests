@@ -2,10 +2,13 @@
 import random
 import ./generate
 import ./lisp { Op }
+import ./target_model
 import ../stored_functions
 import ../target { Program, VariantId }
 
-fn rewritten(text: Str) -> Program<Op> { stored_functions.rewrite(lisp.parse(text), lisp.routes) }
+fn rewritten(text: Str, lean_records: Bool = false) -> Program<Op> {
+  stored_functions.rewrite(lisp.parse(text), lisp.routes, lean_records)
+}
 
 // Whether `from` is `to`, or holds it through any chain of fields.
 fn leads_to(program: Program<Op>, from: VariantId, to: VariantId) -> Bool {
@@ -57,22 +60,29 @@ fn has_plain_layout(program: Program<Op>) -> Bool {
 }
 
 test "a field of its own variant is boxed, and one that only holds such a variant isn't" {
-  program = rewritten("""
-    (do (let later (fn (p) (fn () (p 5))))
-        (let compose (fn (f g) (fn (x) (f (g x)))))
-        (let inc (fn (x) (+ x 1)))
-        (let dbl (fn (x) (+ x x)))
-        ((later (compose (compose inc dbl) inc))))
-    """)
+  program = rewritten(
+    """
+      (do (let later (fn (p) (fn () (p 5))))
+          (let compose (fn (f g) (fn (x) (f (g x)))))
+          (let inc (fn (x) (+ x 1)))
+          (let dbl (fn (x) (* x 2)))
+          ((later (compose (compose inc dbl) inc))))
+      """,
+    lean_records: each(false, true),
+  )
 
   expect program.variants[3].cases.map(case => case.tag) == [3, 4, 5]
   expect program.variants[1].cases[0].fields == [target.Variable { name: "p", variant: 3 }]
   expect program.boxed == [[], [false], [], [true, true], [], []]
   expect program.order == [0, 2, 3, 1]
+  expect target_model.run(program).ending == "13"
 }
 
 test "variants that hold each other are both boxed" {
-  program = rewritten("(do (let a (fn (p) (fn () p))) (let b (fn (q) (fn (z) q))) (a (b (a 0))))")
+  program = rewritten(
+    "(do (let a (fn (p) (fn () p))) (let b (fn (q) (fn (z) q))) (a (b (a 0))))",
+    lean_records: each(false, true),
+  )
   expect program.boxed == [[], [true], [], [true]]
   expect program.order == [0, 1, 2, 3]
 }
@@ -83,8 +93,8 @@ test "a variant that has just become ready goes before a higher one that was wai
   expect rewritten("1").order == []
 }
 
-test "any program has the layout that a plain reading gives" (seed: u64) {
-  expect has_plain_layout(stored_functions.rewrite(generate.program(seed), lisp.routes))
+test "any program has the layout that a plain reading gives" (seed: u64, is_lean: Bool) {
+  expect has_plain_layout(stored_functions.rewrite(generate.program(seed), lisp.routes, is_lean))
 }
 
 // Each of these makers returns a record of its own variant, with a field for each maker. Bit

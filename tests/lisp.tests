@@ -11,6 +11,7 @@ pub type Op =
   | number(Int)
   | add
   | subtract
+  | multiply
   | less
   // Prints its argument, and returns it.
   | print
@@ -31,7 +32,7 @@ pub type Op =
 
 pub fn routes(op: Op, argument_count: Size) -> List<Route> {
   match op {
-    :number(_) | :add | :subtract | :less => []
+    :number(_) | :add | :subtract | :multiply | :less => []
     :print => [Route { from: :argument(0), to: :returned }]
     :select => [
       Route { from: :argument(1), to: :returned },
@@ -94,6 +95,7 @@ fn operation(name: Str) -> Op? {
   match name.split('.').list() {
     ["+"] => :add
     ["-"] => :subtract
+    ["*"] => :multiply
     ["<"] => :less
     ["print"] => :print
     ["select"] => :select

@@ -35,6 +35,7 @@ pub fn Machine.apply<F: Owned + Copy>(edit self, op: Op, arguments: [Value<F>]) 
     (:number(n), []) => :number(n)
     (:add, [:number(a), :number(b)]) => :number(a +% b)
     (:subtract, [:number(a), :number(b)]) => :number(a -% b)
+    (:multiply, [:number(a), :number(b)]) => :number(a *% b)
     (:less, [:number(a), :number(b)]) => :number(Int(a < b))
     (:print, [value]) => value
     (:select, [condition, a, b]) => if condition.is_true() { a } else { b }

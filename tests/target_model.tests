@@ -1,12 +1,18 @@
 // What a rewritten program means. This interpreter has no closures, and a function sees only its
-// record and its arguments. It panics if the program breaks a promise that target.stet makes.
+// record, its arguments and the globals. It panics if the program breaks a promise that target.stet
+// makes.
 import ./lisp { Op }
 import ./machine { Machine, Run, Stop, Value }
 import ../target { Call, Expr, Program, Tag, VariableId, VariantId }
 
 type Record { tag: Tag, fields: Frozen<List<Value<Record>>> }
 type Frame = Map<VariableId, Value<Record>>
-type Interpreter { program: read Program<Op>, machine: Machine<Record> = Machine {} }
+
+type Interpreter {
+  program: read Program<Op>,
+  machine: Machine<Record> = Machine {},
+  globals: Frame = Map(),
+}
 
 pub fn run(program: Program<Op>) -> Run {
   var interpreter = Interpreter { program }, frame = Frame()
@@ -20,6 +26,8 @@ pub fn run(program: Program<Op>) -> Run {
 
 fn Interpreter.evaluate(edit self, expr: Expr<Op>, edit frame: Frame) -> Value<Record> {
   match expr {
+    :variable(variable) if @program.globals.has(variable) =>
+      @globals.get(variable) else panic("a global was read before it was bound")
     :variable(variable) => frame[variable]
     :primitive(op, arguments) => {
       values = arguments.map(argument => @evaluate(argument, edit frame))
@@ -83,9 +91,10 @@ fn Interpreter.enter(edit self, record: Record, arguments: [Value<Record>]) -> V
   output
 }
 
-fn Interpreter.bind(self, edit frame: Frame, variable: VariableId, value: Value<Record>) {
+fn Interpreter.bind(edit self, edit frame: Frame, variable: VariableId, value: Value<Record>) {
   @check_variant(value, @program.variables[variable].variant)
-  if frame.put(variable, value) is not none { panic("a function binds a variable twice") }
+  edit place = if @program.globals.has(variable) { @globals } else { frame }
+  if place.put(variable, value) is not none { panic("a variable is bound twice") }
 }
 
 fn Interpreter.check_variant(self, value: Value<Record>, variant: VariantId?) {
