@@ -57,7 +57,7 @@ pub fn rewrite<P: Owned + Copy>(
   plans = plan.plan(traced.graph, solution)
   groups = group.group(solution.values, traced.places, resolved.functions.size)
   found = Found { traced, solution }
-  rewritten = emit.emit(resolved, found, plans, groups)
+  rewritten = emit.emit(resolved, found, plans, groups, lean_records)
   proof consistency.follows_from_promises(rewritten, resolved, found, routes)
   rewritten
 }

@@ -83,7 +83,8 @@ pub data Variable { name: Text, variant: VariantId? }
 // of the variant that it's in, as when one continuation captures another, and is then boxed.
 pub data Variant { cases: List<Case> }
 
-// A case's fields are its function's captures, and have different names from each other.
+// A case's fields are its function's captures, and have different names from each other. Where two
+// variables of one name meet in a lean record, the first keeps that name.
 pub data Case { tag: Tag, fields: List<Variable> }
 
 // Where a tag came from.

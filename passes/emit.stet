@@ -6,13 +6,16 @@ import ./layout
 import ./plan { Plans }
 import ./promises { Context }
 import ./resolve
-import ../target { Call, Case, Expr, Function, Program, Statement, Tag, Variable, Variant }
+import ../target {
+  Call, Case, Expr, Function, Program, Statement, Tag, Variable, VariableId, Variant,
+}
 
 pub fn emit<P: Owned + Copy>(
   program: resolve.Program<P>,
   found: Found,
   plans: Plans,
   groups: Groups,
+  is_lean: Bool,
 ) -> Program<P> {
   claim if plan.is_complete(plans, found.traced.graph, found.solution) {
     promises.is_rewriting(result, program, found)
@@ -40,7 +43,7 @@ pub fn emit<P: Owned + Copy>(
     functions,
     origins: program.functions.map(function => function.origin),
     dispatchers: plans.dispatchers.keys(),
-    variants: groups.members.map(tags => emitter.variant(tags, variables)),
+    variants: groups.members.map(tags => emitter.variant(tags, variables, is_lean)),
     variables,
     globals: program.globals,
     boxed: laid_out.boxed,
@@ -78,9 +81,30 @@ type Emitter<P: Owned> {
   groups: read Groups,
 }
 
-fn Emitter.variant(self, tags: [Tag], variables: [Variable]) -> Variant {
+fn Emitter.variant(self, tags: [Tag], variables: [Variable], is_lean: Bool) -> Variant {
   Variant {
-    cases: tags.map(tag => Case { tag, fields: @functions[tag].captures.map(id => variables[id]) }),
+    cases: tags.map(tag => Case {
+      tag,
+      fields: fields(@functions[tag].captures, variables, is_lean),
+    }),
+  }
+}
+
+// Only a lean record can hold a variable that another of the same name has hidden.
+fn fields(captures: [VariableId], variables: [Variable], is_lean: Bool) -> List<Variable> {
+  var named = captures.map(id => variables[id])
+  if is_lean { name_apart(edit named, captures) }
+  named
+}
+
+// Renames each field that has an earlier one's name, after its variable's id.
+fn name_apart(edit named: List<Variable>, ids: [VariableId]) {
+  var taken = Set.of(named.map(field => field.name)), seen = Set<Text>()
+  if taken.size == named.size { return }
+  for at, edit field in named {
+    if seen.add(field.name) { continue }
+    field.name.add("_{ids[at]}")
+    while not taken.add(field.name) { field.name.push('_') }
   }
 }
 

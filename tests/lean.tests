@@ -59,6 +59,30 @@ test "a global is bound once, and is read after its block has ended" {
   expect program.dispatchers[0].cases == [0, 1]
 }
 
+test "of two variables with one name, the first keeps it" {
+  expect summary("""
+    (do (let make (fn (x) (do (let h (fn () x)) (let x 10) (fn () (+ (h) x)))))
+        (let a (make 1))
+        (let b (make 2))
+        (+ (a) (b)))
+    """)
+    == "[][x][x x_2] 23"
+}
+
+test "a new name isn't that of any other field, earlier or later" {
+  expect summary("""
+    ((fn (x x_3)
+       (do (let h (fn () x))
+           (let x 20)
+           (let i (fn () x))
+           (let x 300)
+           (let x_3_ 4000)
+           ((fn () (+ (+ (h) (i)) (+ x (+ x_3 x_3_)))))))
+     1 50000)
+    """)
+    == "[][x][x][x x_3 x_3__ x_5 x_3_] 54321"
+}
+
 test "a record holds its helpers' fields, and a second name for a helper is an ordinary variable" {
   text = """
     ((fn (a b c)
