@@ -53,19 +53,19 @@ fn Survey.expression(edit self, expr: Expr<Op>, scope: [VariableId]) {
 
 fn surveys(program: Program<Op>) -> List<Survey> {
   [survey(program.main, [])] + program.functions.filter_map(function => {
-    survey(try function.body, function.captures + function.parameters)
+    survey(try function.body, program.globals + function.captures + function.parameters)
   })
 }
 
-test "a body uses only what's in scope, and binds nothing twice" (seed: u64) {
-  for body in surveys(stored_functions.rewrite(generate.program(seed), lisp.routes)) {
+test "a body uses only what's in scope, and binds nothing twice" (seed: u64, is_lean: Bool) {
+  for body in surveys(stored_functions.rewrite(generate.program(seed), lisp.routes, is_lean)) {
     expect body.stray == []
     expect Set.of(body.bound).size == body.bound.size
   }
 }
 
-test "a body uses every field of its record" (seed: u64) {
-  for function in stored_functions.rewrite(generate.program(seed), lisp.routes).functions {
+test "a body uses every field of its record" (seed: u64, is_lean: Bool) {
+  for function in stored_functions.rewrite(generate.program(seed), lisp.routes, is_lean).functions {
     body = function.body else continue
     expect survey(body, []).used.has_all(Set.of(function.captures))
   }

@@ -156,8 +156,8 @@ fn missing_arguments(op: Op, argument_count: Size, inside: Text?) -> List<Invali
   })
 }
 
-fn refusal(tree: Expr<Op>) -> Invalid? {
-  _ = stored_functions.rewrite(tree, lisp.routes) catch e { return e }
+fn refusal(tree: Expr<Op>, lean_records: Bool = false) -> Invalid? {
+  _ = stored_functions.rewrite(tree, lisp.routes, lean_records) catch e { return e }
   none
 }
 
@@ -166,6 +166,7 @@ test "a program is refused just when it has a mistake, and for one that it has" 
     tree = program(seed +% u64(offset))
     found = mistakes(tree, [], none)
     if refusal(tree) is some(reason) { expect found.has(reason) } else { expect found == [] }
+    expect refusal(tree, lean_records: true) == refusal(tree)
   }
 }
 
@@ -173,7 +174,10 @@ test "a program with no mistake runs as it did, however many arguments its calls
   for offset in 0..10 {
     tree = program(seed +% u64(offset))
     if not mistakes(tree, [], none).is_empty() { continue }
-    expect target_model.run(stored_functions.rewrite(tree, lisp.routes)) == source_model.run(tree)
+    expected = source_model.run(tree)
+    for is_lean in [false, true] {
+      expect target_model.run(stored_functions.rewrite(tree, lisp.routes, is_lean)) == expected
+    }
   }
 }
 
