@@ -55,6 +55,29 @@ fn ring(count: Size) -> Expr<Op> {
   :block([:bind("y", constant()), :recursive(members)], call("f0", constant()))
 }
 
+// The same, but each function uses a variable of its own.
+fn wide_ring(count: Size) -> Expr<Op> {
+  var statements = List.filled_by(count, i => Statement<Op>.bind("y{i}", constant()))
+  members =
+    List.filled_by(count, i => ("f{i}", function(call("f{(i + 1) % count}", :variable("y{i}")))))
+  statements.push(:recursive(members))
+  :block(statements, call("f0", constant()))
+}
+
+// Each helper uses a different variable of the same name, and one literal mentions them all.
+fn namesakes(count: Size) -> Expr<Op> {
+  var statements = List<Statement<Op>>()
+  for i in 0..count {
+    statements.push(:bind("y", constant()))
+    statements.push(:bind("f{i}", :function(function(:variable("y")))))
+  }
+
+  calls = List.filled_by(count, i => call("f{i}", constant()))
+  :block(statements, in_literal(:primitive(:constant, calls)))
+}
+
+fn in_literal(take body: Expr<Op>) -> Expr<Op> { :call(:function(function(body)), [constant()]) }
+
 // Every function is kept in one store, and calls the callee.
 fn handlers(count: Size, callee: Expr<Op>) -> Expr<Op> {
   fire = Expr<Op>.call(callee, [constant()])
@@ -78,10 +101,10 @@ fn nested(wrap: fn(take Expr<Op>) -> Expr<Op>) -> Expr<Op> {
   program
 }
 
-fn timed(name: Str, program: Expr<Op>) -> Program<Op> {
+fn timed(is_lean: Bool, name: Str, program: Expr<Op>) -> Program<Op> {
   start = Clock.monotonic()
-  rewritten = stored_functions.rewrite(program, routes)
-  Console.print("{name}: {Clock.monotonic() - start}")
+  rewritten = stored_functions.rewrite(program, routes, lean_records: is_lean)
+  Console.print("{name}{if is_lean { ", lean" } else { "" }}: {Clock.monotonic() - start}")
   check(listing.text(rewritten, op => op.name).contains("main = "))
   rewritten
 }
@@ -94,26 +117,66 @@ fn has_one_dispatcher(program: Program<Op>, case_count: Size) -> Bool {
   program.dispatchers is [only] and only.cases.size == case_count
 }
 
-fn main() {
-  chained = timed("a chain of 100,000", chain(100_000))
+fn try_shapes(is_lean: Bool) {
+  chained = timed(is_lean, "a chain of 100,000", chain(100_000))
   check(chained.dispatchers.is_empty() and chained.functions.all(each => each.body is not none))
-  held = timed("100,000 variants that each hold the next", holders(100_000))
+  held = timed(is_lean, "100,000 variants that each hold the next", holders(100_000))
   check(held.order[100_000..] == List.filled_by(100_000, i => Size(199_999 - 2 * i)))
-  check(timed("a ring of 100,000", ring(100_000)).functions.all(each => each.captures == [0]))
-  check(has_one_dispatcher(timed("100,000 handlers", handlers(100_000, fetch())), 100_000))
-  guarded = handlers(100_000, :branch(constant(), fetch(), constant()))
-  check(has_one_dispatcher(timed("100,000 guarded handlers", guarded), 100_000))
-  check(has_one_dispatcher(timed("a switch of 100,000", switch(100_000)), 100_000))
-  check(has_one_dispatcher(timed("a tangle of 300", tangle(300)), 300))
+  ringed = timed(is_lean, "a ring of 100,000", ring(100_000))
+  check(ringed.globals.size == Int(is_lean))
+  check(ringed.functions.all(each => if is_lean {
+    each.captures == []
+  } else {
+    each.captures == [0]
+  }))
 
-  _ = timed("nested primitives", nested((take inner) => :primitive(:keep, [inner])))
-  _ = timed("nested literals", nested((take inner) => :function(function(inner))))
-  _ = timed("nested callees", nested((take inner) => :call(inner, [])))
-  _ = timed("nested arguments", nested((take inner) => :call(constant(), [inner])))
-  _ = timed("nested branches", nested((take inner) => :branch(constant(), constant(), inner)))
-  _ = timed("nested bindings", nested((take inner) => :block([:bind("x", inner)], :variable("x"))))
+  check(has_one_dispatcher(timed(is_lean, "100,000 handlers", handlers(100_000, fetch())), 100_000))
+  guarded = handlers(100_000, :branch(constant(), fetch(), constant()))
+  check(has_one_dispatcher(timed(is_lean, "100,000 guarded handlers", guarded), 100_000))
+  check(has_one_dispatcher(timed(is_lean, "a switch of 100,000", switch(100_000)), 100_000))
+  check(has_one_dispatcher(timed(is_lean, "a tangle of 300", tangle(300)), 300))
+
+  _ = timed(is_lean, "nested primitives", nested((take inner) => :primitive(:keep, [inner])))
+  _ = timed(is_lean, "nested literals", nested((take inner) => :function(function(inner))))
+  _ = timed(is_lean, "nested callees", nested((take inner) => :call(inner, [])))
+  _ = timed(is_lean, "nested arguments", nested((take inner) => :call(constant(), [inner])))
   _ = timed(
+    is_lean,
+    "nested branches",
+    nested((take inner) => :branch(constant(), constant(), inner)),
+  )
+  _ = timed(
+    is_lean,
+    "nested bindings",
+    nested((take inner) => :block([:bind("x", inner)], :variable("x"))),
+  )
+  _ = timed(
+    is_lean,
     "nested groups",
     nested((take inner) => :block([:recursive([("f", function(inner))])], :variable("f"))),
   )
+}
+
+fn try_lean_shapes() {
+  // Inside a literal there are no globals, so one variable has to reach every record.
+  inner = timed(true, "a ring of 100,000 in a literal", in_literal(ring(100_000)))
+  check(inner.functions[1..].all(each => each.captures == [1]))
+
+  start = Clock.monotonic()
+  wide = timed(true, "a ring of 4,000 with a variable each", wide_ring(4_000))
+  check(Clock.monotonic() - start < 1s)
+  check(wide.globals.size == 4_000 and wide.functions.all(each => each.captures.is_empty()))
+
+  fields = timed(
+    true,
+    "100,000 fields of one name",
+    in_literal(namesakes(100_000)),
+  ).variants[100_001].cases[0].fields
+  check(Set.of(fields.map(field => field.name)).size == 100_000)
+}
+
+fn main() {
+  try_shapes(is_lean: false)
+  try_shapes(is_lean: true)
+  try_lean_shapes()
 }
