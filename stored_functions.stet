@@ -39,15 +39,30 @@ pub fn rewrite<P: Owned + Copy>(
   // No record or call names a function that it doesn't fit.
   claim if succeeds { consistency.is_consistent(result) }
 
+  // There are only globals if they were asked for, and no lean record holds one, or anything twice.
+  claim if succeeds {
+    if lean_records {
+      every function in result.functions {
+        every at, id in function.captures {
+          not result.globals.has(id) and not function.captures[..at].has(id)
+        }
+      }
+    } else {
+      result.globals.is_empty()
+    }
+  }
+
   // The analysis misses nothing in the resolved program, and the result does just what it found.
   claim if succeeds {
-    last resolve.resolve<P>(given, _) returned before
+    last resolve.resolve<P>(given, is_lean) returned before
       and identical(given, program)
+      and is_lean == lean_records
       and last trace.trace<P>(input, _) returned graphed
-      and identical(input, before)
+      and (if lean_records { lean.is_lean_form(input, before) } else { identical(input, before) })
       and last flow.solve(graph) returned solved
       and identical(graph, graphed.graph)
-      and promises.are_kept(result, before, Found { traced: graphed, solution: solved }, routes)
+      and promises.are_kept(result, input, Found { traced: graphed, solution: solved }, routes)
+      and promises.has_fields(result, lean_records)
   }
 
   var resolved = resolve.resolve(program, lean_records)

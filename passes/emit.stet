@@ -24,7 +24,7 @@ pub fn emit<P: Owned + Copy>(
   claim if found.traced.lists_places()
       and groups.variants.size == program.functions.size
       and group.is_grouping(groups, found.solution.values, found.traced.places) {
-    promises.has_variants(result, found)
+    promises.has_variants(result, found) and promises.has_fields(result, is_lean)
   }
 
   traced = found.traced
@@ -92,20 +92,36 @@ fn Emitter.variant(self, tags: [Tag], variables: [Variable], is_lean: Bool) -> V
 
 // Only a lean record can hold a variable that another of the same name has hidden.
 fn fields(captures: [VariableId], variables: [Variable], is_lean: Bool) -> List<Variable> {
-  var named = captures.map(id => variables[id])
-  if is_lean { name_apart(edit named, captures) }
-  named
+  claim promises.are_fields(result, captures, variables, is_lean)
+
+  captured = captures.map(id => variables[id])
+  if is_lean { named_apart(captured, captures) } else { captured }
 }
 
-// Renames each field that has an earlier one's name, after its variable's id.
-fn name_apart(edit named: List<Variable>, ids: [VariableId]) {
-  var taken = Set.of(named.map(field => field.name)), seen = Set<Text>()
-  if taken.size == named.size { return }
-  for at, edit field in named {
-    if seen.add(field.name) { continue }
-    field.name.add("_{ids[at]}")
-    while not taken.add(field.name) { field.name.push('_') }
+// Renames each variable that has an earlier one's name, after its id.
+fn named_apart(captured: [Variable], ids: [VariableId]) -> List<Variable> {
+  claim promises.are_named_apart(result, captured)
+
+  reserved = Set.of(captured.map(variable => variable.name))
+  var named = List<Variable>(), given = Set<Text>()
+  for at, variable in captured {
+    invariant promises.are_named_apart(named, captured[..at])
+    invariant every field in named { given.has(field.name) }
+    invariant every name in given {
+      not reserved.has(name) or any j in 0..at { captured[j].name == name }
+    }
+
+    var name = copy variable.name
+    if given.has(name) {
+      name.add("_{ids[at]}")
+      while given.has(name) or reserved.has(name) { name.push('_') }
+    }
+
+    given.add(name)
+    named.push(Variable { name, variant: variable.variant })
   }
+
+  named
 }
 
 // The analysis skips a function that's never called, so there's nothing true to say of its calls.

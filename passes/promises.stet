@@ -4,7 +4,9 @@ import ./found { Found }
 import ./group
 import ./resolve
 import ../source { Route }
-import ../target { Call, Dispatcher, Expr, Program, Statement, Tag, Target, VariantId }
+import ../target {
+  Call, Dispatcher, Expr, Program, Statement, Tag, Target, Variable, VariableId, VariantId,
+}
 
 pub spec fn are_kept<P: Owned>(
   after: Program<P>,
@@ -27,6 +29,7 @@ pub spec fn is_rewriting<P: Owned>(
   context.is_rewritten(after.main, before.main)
     and after.functions.size == before.functions.size
     and after.variables.map(variable => variable.name) == before.names
+    and after.globals == before.globals
     and after.origins.size == before.functions.size
     and every tag, original in before.functions {
       after.origins[tag] == original.origin and context.is_function(after.functions[tag], tag)
@@ -114,7 +117,6 @@ pub spec fn cases(target: Target, dispatchers: [Dispatcher]) -> [Tag] {
 pub spec fn has_variants<P: Owned>(program: Program<P>, found: Found) -> Bool {
   variants = program.functions.map(function => function.variant)
   lists_cases(program)
-    and has_fields(program)
     and types_places(program, variants, found)
     and (every node in found.traced.places { has_one_variant(node, variants, found) })
     and group.is_finest(variants, found.solution.values, found.traced.places)
@@ -132,13 +134,34 @@ pub spec fn lists_cases<P: Owned>(program: Program<P>) -> Bool {
 }
 
 // Whether each case's fields are its function's captures.
-pub spec fn has_fields<P: Owned>(program: Program<P>) -> Bool {
+pub spec fn has_fields<P: Owned>(program: Program<P>, is_lean: Bool) -> Bool {
   every variant in program.variants {
     every case in variant.cases {
       program.functions.get(case.tag) is some(function)
-        and case.fields.size == function.captures.size
-        and every i, id in function.captures { program.variables.get(id) == case.fields[i] }
+        and are_fields(case.fields, function.captures, program.variables, is_lean)
     }
+  }
+}
+
+pub spec fn are_fields(
+  fields: [Variable],
+  ids: [VariableId],
+  variables: [Variable],
+  is_lean: Bool,
+) -> Bool {
+  (every id in ids { id < variables.size }) and {
+    captured = ids.map(id => variables[id])
+    if is_lean { are_named_apart(fields, captured) } else { fields == captured }
+  }
+}
+
+// Whether the fields are these variables under different names, and the first of a name keeps it.
+pub spec fn are_named_apart(fields: [Variable], variables: [Variable]) -> Bool {
+  fields.size == variables.size and every i, field in fields {
+    field.variant == variables[i].variant
+      and (every j in 0..i { fields[j].name != field.name })
+      and (field.name == variables[i].name
+        or any j in 0..i { variables[j].name == variables[i].name })
   }
 }
 
