@@ -39,6 +39,9 @@ pub fn rewrite<P: Owned + Copy>(
   // No record or call names a function that it doesn't fit.
   claim if succeeds { consistency.is_consistent(result) }
 
+  // The variants can be declared in the order given, with pointers for just the boxed fields.
+  claim if succeeds { consistency.can_declare(result) }
+
   // There are only globals if they were asked for, and no lean record holds one, or anything twice.
   claim if succeeds {
     if lean_records {
@@ -74,5 +77,6 @@ pub fn rewrite<P: Owned + Copy>(
   found = Found { traced, solution }
   rewritten = emit.emit(resolved, found, plans, groups, lean_records)
   proof consistency.follows_from_promises(rewritten, resolved, found, routes)
+  proof consistency.follows_from_layout(rewritten, lean_records)
   rewritten
 }

@@ -1,10 +1,11 @@
 // What a backend takes for granted about a rewritten program. This looks at that program alone, and
 // knows nothing of how it was made.
 import ./found { Found }
+import ./layout
 import ./promises { Context }
 import ./resolve
 import ../source { Route }
-import ../target { Call, Expr, Program }
+import ../target { Call, Expr, Program, VariantId }
 
 part consistency_proof
 
@@ -42,5 +43,29 @@ spec fn can_enter<P: Owned>(program: Program<P>, call: Call<P>) -> Bool {
       and function.body is not none
       and function.parameters.size == call.arguments.size
       and every other in tags { program.functions.get(other)?.variant == function.variant }
+  }
+}
+
+// Whether the order has each variant once, and each is the lowest that could be declared next.
+pub spec fn can_declare<P: Owned>(program: Program<P>) -> Bool {
+  (every id: VariantId {
+    program.order.count_of(id) == if id < program.variants.size { 1 } else { 0 }
+  })
+    and every at, id in program.order {
+      earlier = program.order[..at]
+      is_sized(program, id, earlier) and every lower: VariantId {
+        if lower < id and is_sized(program, lower, earlier) { earlier.has(lower) }
+      }
+    }
+}
+
+// Whether a variant's size follows from those of the earlier ones, as it holds no other by value.
+spec fn is_sized<P: Owned>(program: Program<P>, id: VariantId, earlier: [VariantId]) -> Bool {
+  program.variants.get(id) is some(variant) and every case in variant.cases {
+    program.boxed.get(case.tag) is some(boxed)
+      and boxed.size == case.fields.size
+      and every at, field in case.fields {
+        if field.variant is some(held) { boxed[at] or earlier.has(held) }
+      }
   }
 }

@@ -27,6 +27,10 @@ pub fn emit<P: Owned + Copy>(
     promises.has_variants(result, found) and promises.has_fields(result, is_lean)
   }
 
+  claim layout.is_laid_out(
+    result.boxed, result.order, result.functions, result.variables, result.variants.size,
+  )
+
   traced = found.traced
   emitter = Emitter { functions: program.functions, found, plans, groups }
   variables = List.filled_by(program.names.size, id => Variable {
