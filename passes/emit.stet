@@ -86,6 +86,8 @@ type Emitter<P: Owned> {
 }
 
 fn Emitter.variant(self, tags: [Tag], variables: [Variable], is_lean: Bool) -> Variant {
+  claim result.cases.map(case => case.tag) == tags
+
   Variant {
     cases: tags.map(tag => Case {
       tag,
