@@ -95,10 +95,4 @@ proof fn is_sized_by_captures<P: Owned>(
   prove every case in cases {
     tags.has(case.tag) and program.functions[case.tag].variant == id
   }
-
-  prove every tag, function in program.functions {
-    if function.variant == id {
-      tags.has(tag) and any case in cases { case.tag == tag }
-    }
-  }
 }

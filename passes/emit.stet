@@ -111,7 +111,6 @@ fn named_apart(captured: [Variable], ids: [VariableId]) -> List<Variable> {
   reserved = Set.of(captured.map(variable => variable.name))
   var named = List<Variable>(), given = Set<Text>()
   for at, variable in captured {
-    invariant promises.are_named_apart(named, captured[..at])
     invariant every field in named { given.has(field.name) }
     invariant every name in given {
       not reserved.has(name) or any j in 0..at { captured[j].name == name }

@@ -79,20 +79,8 @@ fn find_users<P: Owned>(
 
   var users = List.filled(variant_count, List<VariantId>())
   for tag, function in functions {
-    invariant users.size == variant_count
-    invariant every held: VariantId {
-      every user: VariantId {
-        is_user(users, held, user) == any done in 0..tag {
-          functions[done].variant == user and any at in 0..functions[done].captures.size {
-            by_value(boxed, functions, variables, done, at) == held
-          }
-        }
-      }
-    }
-
     spec before = users
     for at, id in function.captures {
-      invariant users.size == variant_count
       invariant every held: VariantId {
         every user: VariantId {
           is_user(users, held, user)

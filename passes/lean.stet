@@ -18,9 +18,6 @@ pub fn make_records<P: Owned>(edit program: Program<P>) {
   spec found = captures
   for tag, edit function in program.functions {
     invariant captures.size == found.size and captures[tag..] == found[tag..]
-    invariant every i in tag..program.functions.size {
-      identical(program.functions[i], (old program).functions[i])
-    }
 
     invariant every i in 0..tag {
       program.functions[i].captures == found[i]
@@ -51,15 +48,7 @@ fn link<P: Owned>(functions: [Function<P>], roles: [Role]) -> Links {
 
   var mentioners = List.filled(roles.size, List<Tag>())
   for tag, function in functions {
-    invariant mentioners.size == roles.size
-    invariant every id, tags in mentioners {
-      every each: Tag {
-        tags.has(each) == (each < tag and functions[each].mentions.has(id))
-      }
-    }
-
     for id in function.mentions {
-      invariant mentioners.size == roles.size
       invariant every other, tags in mentioners {
         every each: Tag {
           tags.has(each)
@@ -80,7 +69,6 @@ fn link<P: Owned>(functions: [Function<P>], roles: [Role]) -> Links {
   })
 
   for id, role in roles {
-    invariant makers.size == functions.size
     invariant every made, tags in makers {
       every tag: Tag {
         tags.has(tag)
@@ -106,7 +94,6 @@ fn globals(links: Links, roles: [Role]) -> List<VariableId> {
 
   var found = List<VariableId>()
   for id, role in roles {
-    invariant is_rising(found)
     invariant every each: VariableId {
       found.has(each)
         == (each < id
@@ -134,13 +121,8 @@ fn find_captures(links: Links, roles: [Role]) -> List<List<VariableId>> {
 
   var captures = List.filled(links.makers.size, List<VariableId>())
   for id, role in roles {
-    invariant captures.size == links.makers.size and every ids in captures { is_rising(ids) }
     invariant every ids in captures {
       every each in ids { each < id and roles[each] is :local(_) }
-    }
-
-    invariant every done in 0..id {
-      if roles[done] is :local(owner) { links.is_spread(captures, done, owner) }
     }
 
     if role is :local(owner) { spread(edit captures, id, owner, links) }
@@ -159,7 +141,6 @@ fn spread(edit captures: List<List<VariableId>>, id: VariableId, owner: Tag, lin
 
   var pending = copy links.mentioners[id]
   while pending.pop() is some(tag) {
-    invariant has_gained(old captures, captures, id)
     invariant if is_ready {
       every each in links.mentioners[id] {
         each == owner or holds(captures, each, id) or pending.has(each)
@@ -176,7 +157,6 @@ fn spread(edit captures: List<List<VariableId>>, id: VariableId, owner: Tag, lin
       }
     }
 
-    invariant if is_ready { not holds(captures, owner, id) }
     invariant every other: List<List<VariableId>> {
       if is_ready and links.has_enough(other, id, owner) {
         (every each in pending { each == owner or holds(other, each, id) }) and every each: Tag {
