@@ -5,6 +5,7 @@
 - **What may a primitive do with a function?** It may keep it and hand it back, and its user says how. It may not call it, compare it or look inside it, and the package can't check that.
 - **What is a "possible target"?** Which functions really reach a call is undecidable. We take those that the analysis finds, with one answer for each variable, whoever the caller is (0-CFA).
 - **How does a dispatcher cover a function with the wrong number of parameters?** By the call's check, which fails as the source would. Such a function gets no case, and doesn't stop a call from being direct.
+- **Must a chain stay under a second with lean records, if each helper adds a variable that isn't a global?** The ticket wants what was fast to stay fast, but its records for that chain have n²/2 fields, where the ordinary ones have 2n. We keep the records as described, and README.md lists the shape as slow.
 - **Where does a function make a helper's record afresh?** The ticket doesn't say. With lean records it does so once, as it begins, for each outer helper that its own code names, as a recursive function always has for its group. Making it at each mention would spare a branch that isn't taken, but would repeat all the fields each time.
 
 ## Rules that must always hold

@@ -57,12 +57,78 @@ main = {
 | `main`, `functions` | The rewritten code. Each function takes its record and its arguments. |
 | `dispatchers` | The tags that each one chooses among. Emit each as a switch on the record's tag. |
 | `variants` | The new types, with a case for each tag and a field for each capture. |
+| `boxed`, `order` | Which fields need a pointer, and an order in which to declare the variants. |
+| `globals` | With lean records, the variables that function bodies read directly. |
 | `origins` | For each tag, its literal's label, its name and the literal around it. |
 | `variables`, `stores`, `returns` | Which variant each place holds, for a target that needs types. |
 
 `rewrite` fails with `source.Invalid` for an unbound variable, a name that's declared twice at once, a route from an argument that isn't there, or nesting more than 4,096 deep. A block is one level, however long it is.
 
 That depth fits a native program's stack, with primitives of up to 2 KB. With less stack, `rewrite` panics before it gets there, so limit the depth yourself. In the worst shape, about 500 levels fit in Wasm, and 1,000 in JavaScript or on a host's thread of 1 MiB.
+
+## A target with no heap
+### The layout
+If your target holds records by value, declare the variants in the result's `order`, and give field `i` of a case a pointer if `boxed[case.tag][i]` is true. Each variant then has a finite size, and needs only earlier ones by value. Where several could come next, the lowest-numbered does.
+
+A field is boxed just when its variant is the one that it's in, or holds that one through any chain of fields. The listing shows it as `k: box V1`. You get the layout with or without lean records.
+
+### Lean records
+A function ordinarily captures the records of the functions that it calls, which capture theirs. Held by value, those grow fast: with 30 helpers that share one variable, a record can have 832,040 copies of it. With `lean_records: true`, it has one.
+
+This rewrites `let rate = 3; let scale = fn(x) multiply(x, rate); let twice = fn(x) scale(scale(x)); twice(5)`:
+
+```stet
+import local/stored_functions
+import local/stored_functions/listing
+import local/stored_functions/source { Expr, Function, Statement }
+
+type Op = number(Int) | multiply
+
+fn helper(name: Str, take body: Expr<Op>) -> Statement<Op> {
+  :bind(name, :function(Function { parameters: ["x"], body }))
+}
+
+fn call(name: Str, take argument: Expr<Op>) -> Expr<Op> { :call(:variable(name), [argument]) }
+
+fn main() {
+  statements: List<Statement<Op>> = [
+    :bind("rate", :primitive(:number(3), [])),
+    helper("scale", :primitive(:multiply, [:variable("x"), :variable("rate")])),
+    helper("twice", call("scale", call("scale", :variable("x")))),
+  ]
+
+  tree = Expr<Op>.block(statements, call("twice", :primitive(:number(5), [])))
+  program = stored_functions.rewrite(tree, (_op, _argument_count) => [], lean_records: true)
+  Console.print(listing.text(program, op => "{op}"))
+}
+```
+```text
+variant V0 = scale#0[]
+variant V1 = twice#1[]
+global rate.0
+fn scale#0[](x.1) = multiply(x.1, rate.0)
+fn twice#1[](x.3) = {
+  let scale.2 = scale#0[]
+  scale#0(scale.2, scale#0(scale.2, x.3))
+}
+main = {
+  let rate.0 = number(3)
+  let scale.2 = scale#0[]
+  let twice.4 = twice#1[]
+  twice#1(twice.4, number(5))
+}
+```
+
+Without the option, `scale` would hold `rate`, and `twice` would hold `scale`.
+
+- A **helper** is a name that's bound directly to a literal, by a binding or in a recursive group, at any depth. No record holds one. A function that mentions an outer helper makes that helper's record afresh.
+- A **global** is any other variable that's declared outside every literal, and that some literal refers to. No record holds one either. Main binds it where it did before, and bodies read it directly, even after its block has ended. So give each of `globals` a place that lasts for the whole run.
+- A record holds the other outer variables that its function refers to, also from literals inside it, and the fields of each outer helper that it mentions. Each is held once, in order of declaration.
+- If two variables of one name meet in a record, the first keeps it, and the case's later field gets another, such as `x_3`.
+
+**Globals assume that no record outlives one run of main.** A record that's kept for a second run would read that run's globals, which may not even be bound.
+
+The tags, the origins, the tags in each variant, the calls' targets and checks, the dispatchers, which functions have bodies, and what's refused are all the same as without the option.
 
 ## Primitives that hold functions
 If a primitive can keep a function or hand one back, give it routes. A *store* is your name for all the places of one kind, such as a field or the items of a list.
@@ -82,22 +148,33 @@ A call has `needs_check` if plain data or a function with another number of para
 ## Precision and speed
 The analysis is 0-CFA, and skips functions that are never called. It has one answer for each parameter, so if `map` is given two functions anywhere, the call inside it has a dispatcher with both.
 
-A chain, a recursive group, a switch or a store of 100,000 functions takes under a second, if each captures little and few different places can hold them all. Otherwise the cost grows faster than the program:
+A chain, a recursive group, a switch or a store of 100,000 functions takes under a second, if each captures little and few different places can hold them all. So does a chain of 100,000 variants that each hold the next. That's true with lean records too, where what a function captures includes its helpers' fields. Otherwise the cost grows faster than the program:
 
 | Shape | Growth | Example |
 |-|-|-|
 | Many functions reach many variables, or many different choices | their product | 4,000 handlers that each call what's in their store, or else their own parameter: 12 s and 2.7 GB |
 | Primitives that return an argument are nested, and each adds a function | the square of the depth | 4,000 deep: 0.5 s and 500 MB |
-| A recursive group's members all reach each other, and each uses its own outer variable | its square, since every record has all those variables | 4,000 members: 2 s and 1.4 GB |
+| A recursive group's members all reach each other, and each uses its own outer variable | its square, since every record has all those variables | 4,000 members: 2 s and 1.4 GB. With lean records it's 0.01 s if those variables are globals, and otherwise 2 s and 1.8 GB |
 | Every function reaches every other's parameter, and is called there | the cube, which is the worst case | 300 functions take 0.3 s, and 1,000 take 20 s |
+
+Lean records make these shapes slow, where the variables are declared inside a literal and so can't be globals:
+
+| Shape | Growth | Example |
+|-|-|-|
+| Each helper in a chain mentions the one before, and a variable of its own | its square, since each record has all the earlier variables | 4,000 helpers: 0.8 s and 900 MB |
+| Many functions mention a helper that has many fields | their product | 4,000 functions and 4,000 fields: 2 s and 1.8 GB |
+| Each helper mentions all those before it, and a variable of its own | the cube, since the code lists the fields of each record that it makes | 1,000 helpers: 0.8 s and 1.7 GB |
 
 ## What's proved, and what's tested
 The rewritten program has no function values, because its type has no way to write one.
 
-The proofs start from the *resolved* program, which is yours with its variables numbered, its literals lifted out and their captures listed. They're about the calls of `rewrite` that return, with a `routes` that has no effects.
+The proofs start from the *resolved* program, which is yours with its variables numbered, its literals lifted out and their captures listed. For lean records it lists, in place of the captures, the outer variables that each literal's own code mentions, and says which are helpers and where the others are declared. The proofs are about the calls of `rewrite` that return, with a `routes` that has no effects.
 
 ### Proved
-- **The result is the resolved program,** expression for expression, with a record in place of each literal and a target for each call. A record's fields are the captures that were listed for its function, and so are its case's.
+- **The result is the resolved program,** expression for expression, with a record in place of each literal and a target for each call. A record's fields are the captures that were listed for its function, and so are its case's. With lean records, a function also begins by binding just the helpers that it mentions, and its captures are as follows.
+- **A lean record holds just what it needs:** the variables that its function mentions, and the fields of the records that it makes, less those that it declares. They're in order, with no helper, no global and nothing twice. Its case's fields have different names, and the first variable of each name keeps it.
+- **The globals** are main's variables that a literal mentions, apart from helpers, in order. There are none without the option.
+- **The variants can be declared in the order given.** Each comes once, after the variants of its unboxed fields, so its size is finite, and it's the lowest that could come next. That no more fields are boxed than should be is only tested.
 - **The analysis misses nothing.** In main and in each function that's called, it follows every value through variables, branches, arguments, results and all of a primitive's routes. [passes/found.stet](passes/found.stet) states those rules.
 - **A call covers just the functions that were found to reach it** and take its number of arguments. It's direct if there's one, has a dispatcher only if there are more, and has a check just when something else can arrive.
 - **A call can enter any of its targets.** They all have bodies, take its arguments, and are in one variant.
@@ -108,8 +185,10 @@ Those proofs need each variable to be bound to one thing, and each call to have 
 
 ### Only tested
 These are tried on examples and on generated programs:
-- **Resolving.** Each literal's origin and captures are what a plain reading of the source gives, so a record has no spare fields. A body uses only what's in scope.
-- **That the rules of the analysis fit real runs.** The rewritten program runs the same primitives on the same values in the same order, and ends with the same result or failure. Two separate interpreters are compared. As it runs, a call with no check only gets its targets, and a record is only in places of its variant.
+- **Resolving.** Each literal's origin and captures are what a plain reading of the source gives, so a record has no spare fields. So are the lean records and the globals. A body uses only what's in scope.
+- **That the rules of the analysis fit real runs.** The rewritten program runs the same primitives on the same values in the same order, and ends with the same result or failure. Two separate interpreters are compared. As it runs, a call with no check only gets its targets, and a record is only in places of its variant. The same goes for lean records, where no global is read before it's bound.
+- **That lean records change nothing else,** such as the calls' targets, the variants' tags and what's refused.
+- **Which fields are boxed.** They're just those that a plain search of the variants finds.
 - **That the flow graph has no spare edges or places.** The calls' targets, the variants, and the variant of each place in code that's called are exactly those that a plain, separate 0-CFA finds.
 - **Which programs are refused.** It's just those in which a plain reading finds a mistake, and the reason given is one of them.
 - Each dispatcher is called, and no two have the same cases.
