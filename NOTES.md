@@ -5,8 +5,8 @@
 - **What may a primitive do with a function?** It may keep it and hand it back, and its user says how. It may not call it, compare it or look inside it, and the package can't check that.
 - **What is a "possible target"?** Which functions really reach a call is undecidable. We take those that the analysis finds, with one answer for each variable, whoever the caller is (0-CFA).
 - **How does a dispatcher cover a function with the wrong number of parameters?** By the call's check, which fails as the source would. Such a function gets no case, and doesn't stop a call from being direct.
-- **Must a chain stay under a second with lean records, if each helper adds a variable that isn't a global?** The ticket wants what was fast to stay fast, but its records for that chain have n²/2 fields, where the ordinary ones have 2n. We keep the records as described, and README.md lists the shape as slow.
-- **Where does a function make a helper's record afresh?** The ticket doesn't say. With lean records it does so once, as it begins, for each outer helper that its own code names, as a recursive function always has for its group. Making it at each mention would spare a branch that isn't taken, but would repeat all the fields each time.
+- **Does every direct call of a function with no fields lose its callee?** The ticket says so, but that would break rules 2 and 8 for two kinds of call, so those keep theirs. One is a call that needs a check, which could no longer fail. The other has a primitive or a call in its callee, which would no longer run.
+- **What if the callee has a block in it?** The ticket replaces the callee, but also says that the source's blocks and other bindings stay, and the block may bind a global. So that callee stays too.
 
 ## Rules that must always hold
 1. The rewritten program has no function values in it.
@@ -18,12 +18,17 @@
 7. A lean record holds the outer variables that its function refers to, also from literals inside it, and the fields of each outer helper that it mentions. It holds no helper, no global, nothing twice and nothing else.
 8. Lean records don't change the tags, the origins, the tags in each variant, calls' targets and checks, the dispatchers, which functions have bodies, or what's refused.
 9. If I declare the variants in the given order, with pointers for just the boxed fields, each has a finite size and needs only earlier ones by value.
+10. With lean records, no helper with an empty record is bound where nothing reads it, and whatever is read is still bound. Without them, no callee is replaced and no binding is left out.
 
 ## Other rules
 - A function that no call can reach keeps its tag, its case and its origin, and has no body. Mistakes inside it are still refused. Its variables and its result may have variants, though they never hold anything.
 - A call that no function can fit isn't refused, since it may never run. Its target is `nowhere`.
 - A recursive function begins by making new records for the members of its group that it mentions, itself included, so no record holds itself. It captures what those members need. A group doesn't share a record.
-- With lean records, a helper is still bound where it was, and the function that binds it, or main, uses that binding.
+- With lean records, a function makes an outer helper's record once, as it begins, and not at each mention. The function that declares a helper, or main, uses the binding where it's declared.
+- With lean records, a direct call of a function with no fields has the empty record in place of its callee, if it needs no check and the callee is made only of variables, literals and branches.
+- A helper with an empty record is then bound only in the code that still reads it, with main and each body counted separately. Any use of its variable is a read, even in a callee that stays, or in a statement whose value is thrown away.
+- A function that's left with no helper to make afresh has no block for that. The source's blocks, other bindings, records' fields and the globals all stay, even if they're empty or unread.
+- A helper that's bound nowhere keeps its id and its variant in the table of variables.
 - A record's fields are in the order that their variables were declared.
 - A case's fields have different names. Where two variables of one name meet in a lean record, the first keeps it. A later one gets its variable's id, as in `x_3`, and then underscores until no other field there has that name. The table of variables keeps the source's names.
 - The listing has the variants in the order of their numbers, and not in the order to declare them.
