@@ -16,6 +16,7 @@ import ./passes/plan
 import ./passes/promises
 import ./passes/resolve
 import ./passes/trace
+import ./passes/trim
 import ./source { Invalid, Route }
 import ./target
 
@@ -75,8 +76,9 @@ pub fn rewrite<P: Owned + Copy>(
   plans = plan.plan(traced.graph, solution)
   groups = group.group(solution.values, traced.places, resolved.functions.size)
   found = Found { traced, solution }
-  rewritten = emit.emit(resolved, found, plans, groups, lean_records)
+  var rewritten = emit.emit(resolved, found, plans, groups, lean_records)
   proof consistency.follows_from_promises(rewritten, resolved, found, routes)
   proof consistency.follows_from_layout(rewritten, lean_records)
+  if lean_records { trim.trim(edit rewritten) }
   rewritten
 }

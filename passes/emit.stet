@@ -1,4 +1,5 @@
-// The last pass. It puts a record in place of each literal, and gives each call its target.
+// The pass that writes the result. It puts a record in place of each literal, and gives each call
+// its target.
 import ./flow
 import ./found { Found }
 import ./group { Groups }

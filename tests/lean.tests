@@ -32,8 +32,8 @@ test "a variable at the top becomes a global if a literal refers to it, and a he
   expect summary(text) == "rate [][] 45"
   expect summary(text, lean_records: false) == "[rate][scale] 45"
   listed = listing.text(lean(text), op => "{op}")
-  expect listed.contains("scale#0(scale.3, scale#0(scale.3, x.4))")
-  expect listed.contains("twice#1(twice.5, n.1)")
+  expect listed.contains("scale#0(scale#0[], scale#0(scale#0[], x.4))")
+  expect listed.contains("twice#1(twice#1[], n.1)")
 }
 
 test "thirty helpers that share a variable each hold it once" {
