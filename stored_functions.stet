@@ -79,6 +79,6 @@ pub fn rewrite<P: Owned + Copy>(
   var rewritten = emit.emit(resolved, found, plans, groups, lean_records)
   proof consistency.follows_from_promises(rewritten, resolved, found, routes)
   proof consistency.follows_from_layout(rewritten, lean_records)
-  if lean_records { trim.trim(edit rewritten) }
+  if lean_records { trim.trim(edit rewritten, resolved) }
   rewritten
 }

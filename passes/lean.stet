@@ -175,10 +175,15 @@ fn remake_helpers<P: Owned>(edit function: Function<P>, roles: [Role]) {
   claim function.captures == old function.captures
   claim remakes_helpers(function, old function, roles)
 
+  if not makes_helpers(function, roles) { return }
   bindings = function.mentions.keys().filter_map(id => helper_binding<P>(id, roles))
-  if bindings.is_empty() { return }
   body = function.body.take() else panic("a resolved function has a body")
   function.body = :block(bindings, body)
+}
+
+// Whether a function is given a block, in which it begins by making helpers afresh.
+pub fn makes_helpers<P: Owned>(function: Function<P>, roles: [Role]) -> Bool {
+  function.mentions.any(id => roles[id] is :helper(_))
 }
 
 fn helper_binding<P: Owned>(id: VariableId, roles: [Role]) -> Statement<P>? {
