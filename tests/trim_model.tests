@@ -1,0 +1,213 @@
+// Compares what's done with empty records to a plain reading of the rules, on generated programs.
+import random
+import ./generate
+import ./lisp { Op }
+import ./source_model
+import ./target_model
+import ./untrimmed
+import ../passes/resolve
+import ../source
+import ../stored_functions
+import ../target { Call, Expr, Program, Statement, VariableId }
+
+fn value(statement: Statement<Op>) -> Expr<Op> {
+  match statement {
+    :bind(_, part) | :run(part) => part
+  }
+}
+
+// An expression, and all those inside it.
+fn parts(expr: Expr<Op>) -> List<Expr<Op>> {
+  children: List<Expr<Op>> = match expr {
+    :variable(_) => []
+    :record(_, fields) => fields.map(id => Expr<Op>.variable(id))
+    :primitive(_, arguments) => arguments
+    :call(call) => [call.record] + call.arguments
+    :branch(condition, yes, no) => [condition, yes, no]
+    :block(statements, last) => statements.map(value) + [last]
+  }
+
+  [expr] + children.flat_map(parts)
+}
+
+// Applies a change to each expression, from the outside in.
+fn changed(expr: Expr<Op>, change: fn(Expr<Op>) -> Expr<Op>) -> Expr<Op> {
+  match change(expr) {
+    :primitive(op, arguments) => :primitive(op, arguments.map(part => changed(part, change)))
+    :call(call) => :call(Call {
+      ..call,
+      record: changed(call.record, change),
+      arguments: call.arguments.map(part => changed(part, change)),
+    })
+    :branch(condition, yes, no) =>
+      :branch(changed(condition, change), changed(yes, change), changed(no, change))
+    :block(statements, last) => :block(
+      statements.map(statement => match statement {
+        :bind(id, part) => Statement<Op>.bind(id, changed(part, change))
+        :run(part) => Statement<Op>.run(changed(part, change))
+      }),
+      changed(last, change),
+    )
+    other => other
+  }
+}
+
+// The call, if it's a direct one of a function with no fields, and that function's record.
+fn empty_call(expr: Expr<Op>, program: Program<Op>) -> (Call<Op>, Expr<Op>)? {
+  :call(call) = expr else return none
+  :direct(tag) = call.target else return none
+  if program.functions[tag].captures == [] { (call, :record(tag, [])) } else { none }
+}
+
+fn with_new_callee(expr: Expr<Op>, program: Program<Op>) -> Expr<Op> {
+  (call, record) = empty_call(expr, program) else return expr
+  has_work = parts(call.record).any(part => part is :primitive(_, _) | :call(_) | :block(_, _))
+  if call.needs_check or has_work { expr } else { :call(Call { ..call, record }) }
+}
+
+// The helpers are those that the resolver found, and not those that look like one in the code.
+fn plain_code(code: Expr<Op>, program: Program<Op>, roles: [resolve.Role]) -> Expr<Op> {
+  called = changed(code, expr => with_new_callee(expr, program))
+  all = parts(called)
+  changed(called, expr => {
+    :block(statements, last) = expr else return expr
+    :block(
+      statements.filter(statement => {
+        :bind(id, _) = statement else return true
+        :helper(tag) = roles[id] else return true
+        program.functions[tag].captures != [] or all.has(:variable(id))
+      }),
+      last,
+    )
+  })
+}
+
+// How many blocks an expression is, each as the value of the one before.
+fn blocks(expr: Expr<Op>) -> Int {
+  if expr is :block(_, last) { 1 + blocks(last) } else { 0 }
+}
+
+fn source_blocks(expr: resolve.Expr<Op>) -> Int {
+  if expr is :block(_, last) { 1 + source_blocks(last) } else { 0 }
+}
+
+fn plain_program(tree: source.Expr<Op>) -> Program<Op> {
+  before = untrimmed.rewrite(tree)
+  resolved = resolve.resolve(tree, is_lean: true)
+  var after = copy before
+  after.main = plain_code(before.main, before, resolved.roles)
+  for tag, edit function in after.functions {
+    body = plain_code(function.body else continue, before, resolved.roles)
+    written = resolved.functions[tag].body else panic("a resolved function has a body")
+    is_added = blocks(body) > source_blocks(written)
+    function.body = if is_added and body is :block([], last) { last } else { body }
+  }
+
+  after
+}
+
+// The usual generated programs seldom call a function that no primitive has touched, except by its
+// name. These have every kind of callee. Their functions take one argument, and n is a number.
+fn full_of_calls(seed: u64) -> source.Expr<Op> {
+  var rng = random.new(seed)
+  lisp.parse("(do (let n 0) (let f (fn (n) 1)) (let g f) {number(edit rng, 4)})")
+}
+
+fn name(edit rng: random.Rng) -> Str { ["f", "g"][rng.below(2)] }
+
+fn number(edit rng: random.Rng, depth: Int) -> Text {
+  if depth <= 0 { return ["n", "0", "1"][rng.below(3)] }
+  inner = depth - 1
+  match rng.below(5) {
+    0 => "(do {statements(edit rng, inner)} {number(edit rng, inner)})"
+    1 => "((fn ({name(edit rng)}) {number(edit rng, inner)}) {function(edit rng, inner)})"
+    2 => "(+ {number(edit rng, inner)} {number(edit rng, inner)})"
+    else => "({function(edit rng, inner)} {number(edit rng, inner)})"
+  }
+}
+
+fn function(edit rng: random.Rng, depth: Int) -> Text {
+  if depth <= 0 { return name(edit rng) }
+  inner = depth - 1
+  match rng.below(12) {
+    0..=2 => "(fn (n) {number(edit rng, depth)})"
+    3..=4 => {
+      condition = if rng.below(3) == 0 { function(edit rng, inner) } else { number(edit rng, 0) }
+      "(if {condition} {function(edit rng, inner)} {function(edit rng, 0)})"
+    }
+    5 => "(do {statements(edit rng, inner)} {function(edit rng, inner)})"
+    6 => "((fn () {function(edit rng, inner)}))"
+    7 => if rng.below(2) == 0 { "(print {name(edit rng)})" } else { "(if n n {name(edit rng)})" }
+    else => name(edit rng)
+  }
+}
+
+fn statements(edit rng: random.Rng, depth: Int) -> Text {
+  List
+    .filled_by(rng.below(4), _ => match rng.below(6) {
+      0 => function(edit rng, depth)
+      1 => "(rec (f (n) {number(edit rng, depth)}) (g (n) (if n (f 0) n)))"
+      2..=3 => "(let {name(edit rng)} (fn (n) {number(edit rng, depth)}))"
+      else => "(let {name(edit rng)} {function(edit rng, depth)})"
+    })
+    .join(" ")
+}
+
+fn lean(tree: source.Expr<Op>) -> Program<Op> {
+  stored_functions.rewrite(tree, lisp.routes, lean_records: true)
+}
+
+fn trees(seed: u64) -> List<source.Expr<Op>> { [generate.program(seed), full_of_calls(seed)] }
+
+test "the callees, bindings and blocks are as a plain reading gives, and nothing else changes" (
+  seed: u64,
+) {
+  for tree in trees(seed) { expect lean(tree) == plain_program(tree) }
+}
+
+test "a program that's full of calls runs the same primitives and ends the same way" (seed: u64) {
+  for offset in 0..5 {
+    tree = full_of_calls(seed +% u64(offset))
+    expect target_model.run(lean(tree)) == source_model.run(tree)
+  }
+}
+
+fn bodies(program: Program<Op>) -> List<Expr<Op>> {
+  [program.main] + program.functions.filter_map(function => function.body)
+}
+
+// Without this, a change to the generator could leave the tests above with little to compare.
+test "the generated programs call functions with no fields through each kind of callee" {
+  var counts = Map<Text, Int>()
+  for seed in 0..200 {
+    program = untrimmed.rewrite(full_of_calls(u64(seed)))
+    for expr in bodies(program).flat_map(parts) {
+      (call, _) = empty_call(expr, program) else continue
+      kind = match call.record {
+        :variable(_) => "variable"
+        :record(_, _) => "record"
+        :primitive(_, _) => "primitive"
+        :call(_) => "call"
+        :branch(_, _, _) => "branch"
+        :block(_, _) => "block"
+      }
+
+      fate = if call.needs_check {
+        "checked"
+      } else if with_new_callee(expr, program) == expr {
+        "kept"
+      } else {
+        "replaced"
+      }
+
+      counts.increment("{fate} {kind}")
+    }
+  }
+
+  for kind in [
+    "replaced variable", "replaced branch", "kept branch", "kept call", "kept block",
+    "checked variable", "checked branch",
+  ] {
+    expect (kind, (counts.get(kind) else 0) >= 5) == (kind, true)
+  }
+}
