@@ -76,6 +76,13 @@ fn namesakes(count: Size) -> Expr<Op> {
   :block(statements, in_literal(:primitive(:constant, calls)))
 }
 
+// One helper is called through a choice that's nested this deep.
+fn chosen_callee(depth: Size) -> Expr<Op> {
+  var callee = Expr<Op>.variable("f")
+  for _ in 0..depth { callee = :branch(:variable("f"), :variable("f"), callee) }
+  :block([:bind("f", :function(function(:variable("x"))))], :call(callee, [constant()]))
+}
+
 fn in_literal(take body: Expr<Op>) -> Expr<Op> { :call(:function(function(body)), [constant()]) }
 
 // Every function is kept in one store, and calls the callee.
@@ -120,6 +127,9 @@ fn has_one_dispatcher(program: Program<Op>, case_count: Size) -> Bool {
 fn try_shapes(is_lean: Bool) {
   chained = timed(is_lean, "a chain of 100,000", chain(100_000))
   check(chained.dispatchers.is_empty() and chained.functions.all(each => each.body is not none))
+  check(
+    chained.main is :block(statements, _) and statements.size == if is_lean { 0 } else { 100_000 }
+  )
   held = timed(is_lean, "100,000 variants that each hold the next", holders(100_000))
   check(held.order[100_000..] == List.filled_by(100_000, i => Size(199_999 - 2 * i)))
   ringed = timed(is_lean, "a ring of 100,000", ring(100_000))
@@ -173,6 +183,14 @@ fn try_lean_shapes() {
     in_literal(namesakes(100_000)),
   ).variants[100_001].cases[0].fields
   check(Set.of(fields.map(field => field.name)).size == 100_000)
+
+  // Every helper is now empty, so only the globals are bound, and no helper is made afresh.
+  emptied = timed(true, "a function that calls 100,000 helpers", namesakes(100_000))
+  check(emptied.main is :block(globals, _) and globals.size == 100_000)
+  check(emptied.functions[100_000].body is some(:primitive(_, _)))
+
+  chosen = timed(true, "a callee of nested branches", chosen_callee(max_nesting - 3))
+  check(chosen.main is :block([], :call(only)) and only.record == :record(0, []))
 }
 
 fn main() {
