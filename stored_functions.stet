@@ -57,6 +57,7 @@ pub fn rewrite<P: Owned + Copy>(
   }
 
   // The analysis misses nothing in the resolved program, and the result does just what it found.
+  // Only with lean records is it then trimmed.
   claim if succeeds {
     last resolve.resolve<P>(given, is_lean) returned before
       and identical(given, program)
@@ -65,7 +66,13 @@ pub fn rewrite<P: Owned + Copy>(
       and (if lean_records { lean.is_lean_form(input, before) } else { identical(input, before) })
       and last flow.solve(graph) returned solved
       and identical(graph, graphed.graph)
-      and promises.are_kept(result, input, Found { traced: graphed, solution: solved }, routes)
+      and last emit.emit<P>(_, _, _, _, _) returned emitted
+      and promises.are_kept(emitted, input, Found { traced: graphed, solution: solved }, routes)
+      and (if lean_records {
+        trim.is_trimmed(result, emitted, input)
+      } else {
+        identical(result, emitted)
+      })
       and promises.has_fields(result, lean_records)
   }
 
@@ -79,6 +86,11 @@ pub fn rewrite<P: Owned + Copy>(
   var rewritten = emit.emit(resolved, found, plans, groups, lean_records)
   proof consistency.follows_from_promises(rewritten, resolved, found, routes)
   proof consistency.follows_from_layout(rewritten, lean_records)
-  if lean_records { trim.trim(edit rewritten, resolved) }
+  if lean_records {
+    spec untrimmed = rewritten
+    trim.trim(edit rewritten, resolved)
+    proof consistency.survives_trimming(rewritten, untrimmed, resolved)
+  }
+
   rewritten
 }

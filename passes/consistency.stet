@@ -4,8 +4,9 @@ import ./found { Found }
 import ./layout
 import ./promises { Context }
 import ./resolve
+import ./trim
 import ../source { Route }
-import ../target { Call, Expr, Program, VariantId }
+import ../target { Call, Expr, Program, VariableId, VariantId }
 
 part consistency_proof
 

@@ -96,3 +96,58 @@ proof fn is_sized_by_captures<P: Owned>(
     tags.has(case.tag) and program.functions[case.tag].variant == id
   }
 }
+
+pub proof fn survives_trimming<P: Owned>(
+  after: Program<P>,
+  before: Program<P>,
+  resolved: resolve.Program<P>,
+) {
+  require trim.is_trimmed(after, before, resolved), is_consistent(before), can_declare(before)
+  claim is_consistent(after)
+  claim can_declare(after)
+
+  has_fields = before.functions.map(function => function.captures.size > 0)
+  prove has_same_tables(after, before, has_fields)
+  prove every code: Expr<P> {
+    every original: Expr<P> {
+      every reads: Set<VariableId> {
+        if trim.is_expression(code, original, has_fields, reads) and can_compile(before, original) {
+          can_compile(after, code)
+        }
+      }
+    }
+  } by {
+    still_compiles(after, before, has_fields, code, original, reads)
+  }
+}
+
+spec fn has_same_tables<P: Owned>(
+  after: Program<P>,
+  before: Program<P>,
+  has_fields: [Bool],
+) -> Bool {
+  after.dispatchers == before.dispatchers
+    and after.functions.size == before.functions.size
+    and has_fields.size == before.functions.size
+    and every tag, function in before.functions {
+      after.functions[tag].captures == function.captures
+        and after.functions[tag].parameters == function.parameters
+        and after.functions[tag].variant == function.variant
+        and (after.functions[tag].body is none) == (function.body is none)
+        and has_fields[tag] == (function.captures.size > 0)
+    }
+}
+
+proof fn still_compiles<P: Owned>(
+  after: Program<P>,
+  before: Program<P>,
+  has_fields: [Bool],
+  code: Expr<P>,
+  original: Expr<P>,
+  reads: Set<VariableId>,
+) {
+  require has_same_tables(after, before, has_fields),
+    trim.is_expression(code, original, has_fields, reads)
+  require can_compile(before, original)
+  claim can_compile(after, code)
+}

@@ -196,6 +196,7 @@ fn helper_binding<P: Owned>(id: VariableId, roles: [Role]) -> Statement<P>? {
 pub spec fn is_lean_form<P: Owned>(after: Program<P>, before: Program<P>) -> Bool {
   identical(after.main, before.main)
     and after.names == before.names
+    and after.roles == before.roles
     and after.functions.size == before.functions.size
     and (every tag, function in before.functions {
       remakes_helpers(after.functions[tag], function, before.roles)
@@ -209,6 +210,7 @@ pub spec fn is_lean_form<P: Owned>(after: Program<P>, before: Program<P>) -> Boo
 spec fn remakes_helpers<P: Owned>(after: Function<P>, before: Function<P>, roles: [Role]) -> Bool {
   after.origin == before.origin
     and after.parameters == before.parameters
+    and identical(after.mentions, before.mentions)
     and if any id in before.mentions { roles.get(id) is some(:helper(_)) } {
       after.body is some(:block(bindings, body))
         and before.body is some(original)

@@ -4,12 +4,25 @@
 // expressions, and no helper is among them.
 import ./lean
 import ./resolve
-import ../target { Call, Expr, Program, Statement, Tag, VariableId }
+import ../target { Call, Expr, Function, Program, Statement, Tag, VariableId }
+
+part trim_proof
 
 pub fn trim<P: Owned>(edit program: Program<P>, resolved: resolve.Program<P>) {
+  claim is_trimmed(program, old program, resolved)
+
   has_fields = program.functions.map(function => not function.captures.is_empty())
   trim_code(edit program.main, has_fields)
   for tag, edit function in program.functions {
+    invariant every i in 0..tag {
+      is_function(
+        program.functions[i],
+        (old program).functions[i],
+        has_fields,
+        has_helper_block(resolved, i),
+      )
+    }
+
     var body = function.body.take() else continue
     trim_code(edit body, has_fields)
     makes_helpers = lean.makes_helpers(resolved.functions[tag], resolved.roles)
@@ -19,9 +32,12 @@ pub fn trim<P: Owned>(edit program: Program<P>, resolved: resolve.Program<P>) {
 
 // Trims main or a body.
 fn trim_code<P: Owned>(edit code: Expr<P>, has_fields: [Bool]) {
+  claim is_code(code, old code, has_fields)
+
   var reads = Set<VariableId>()
   add_reads(code, has_fields, edit reads)
   trim_expression(edit code, has_fields, reads)
+  proof keeps_reads(code, old code, has_fields, reads)
 }
 
 fn without_empty_block<P: Owned>(take body: Expr<P>) -> Expr<P> {
@@ -33,6 +49,10 @@ fn without_empty_block<P: Owned>(take body: Expr<P>) -> Expr<P> {
 
 // Adds the variables that an expression will still read once its callees have been replaced.
 fn add_reads<P: Owned>(expr: Expr<P>, has_fields: [Bool], edit reads: Set<VariableId>) {
+  claim every id: VariableId {
+    reads.has(id) == ((old reads).has(id) or will_read(expr, id, has_fields))
+  }
+
   match expr {
     :variable(id) => reads.add(id)
     :record(_, _) => {}
@@ -49,7 +69,16 @@ fn add_reads<P: Owned>(expr: Expr<P>, has_fields: [Bool], edit reads: Set<Variab
       add_reads(no, has_fields, edit reads)
     }
     :block(statements, last) => {
-      for statement in statements {
+      for at, statement in statements {
+        invariant every id: VariableId {
+          reads.has(id)
+            == ((old reads).has(id) or any i in 0..at {
+              match statements[i] {
+                :bind(_, part) | :run(part) => will_read(part, id, has_fields)
+              }
+            })
+        }
+
         match statement {
           :bind(_, part) | :run(part) => add_reads(part, has_fields, edit reads)
         }
@@ -60,12 +89,13 @@ fn add_reads<P: Owned>(expr: Expr<P>, has_fields: [Bool], edit reads: Set<Variab
   }
 }
 
+// allow(may-not-terminate): each call is on a part of the tree, whose depth `rewrite` has limited.
 fn trim_expression<P: Owned>(edit expr: Expr<P>, has_fields: [Bool], reads: Set<VariableId>) {
+  claim is_expression(expr, old expr, has_fields, reads)
+
   match edit expr {
     :variable(_) | :record(_, _) => {}
-    :primitive(_, arguments) => for edit argument in arguments {
-      trim_expression(edit argument, has_fields, reads)
-    }
+    :primitive(_, arguments) => trim_expressions(edit arguments, has_fields, reads)
     :call(call) => {
       if empty_callee(call, has_fields) is some(tag) {
         call.record = :record(tag, [])
@@ -73,7 +103,7 @@ fn trim_expression<P: Owned>(edit expr: Expr<P>, has_fields: [Bool], reads: Set<
         trim_expression(edit call.record, has_fields, reads)
       }
 
-      for edit argument in call.arguments { trim_expression(edit argument, has_fields, reads) }
+      trim_expressions(edit call.arguments, has_fields, reads)
     }
     :branch(condition, yes, no) => {
       trim_expression(edit condition, has_fields, reads)
@@ -81,20 +111,40 @@ fn trim_expression<P: Owned>(edit expr: Expr<P>, has_fields: [Bool], reads: Set<
       trim_expression(edit no, has_fields, reads)
     }
     :block(statements, last) => {
-      statements.retain(statement => is_needed(statement, reads))
-      for edit statement in statements {
-        match edit statement {
-          :bind(_, part) | :run(part) => trim_expression(edit part, has_fields, reads)
-        }
-      }
-
+      trim_statements(edit statements, has_fields, reads)
       trim_expression(edit last, has_fields, reads)
+    }
+  }
+}
+
+fn trim_expressions<P: Owned>(edit exprs: [Expr<P>], has_fields: [Bool], reads: Set<VariableId>) {
+  claim every i, expr in exprs { is_expression(expr, (old exprs)[i], has_fields, reads) }
+
+  for edit expr in exprs { trim_expression(edit expr, has_fields, reads) }
+}
+
+fn trim_statements<P: Owned>(
+  edit statements: List<Statement<P>>,
+  has_fields: [Bool],
+  reads: Set<VariableId>,
+) {
+  spec kept = (old statements).filter(statement => stays(statement, reads))
+
+  claim statements.size == kept.size
+    and every i, statement in statements { is_statement(statement, kept[i], has_fields, reads) }
+
+  statements.retain(statement => is_needed(statement, reads))
+  for edit statement in statements {
+    match edit statement {
+      :bind(_, part) | :run(part) => trim_expression(edit part, has_fields, reads)
     }
   }
 }
 
 // Only a helper is bound directly to a record.
 fn is_needed<P: Owned>(statement: Statement<P>, reads: Set<VariableId>) -> Bool {
+  claim result == stays(statement, reads)
+
   :bind(id, :record(_, fields)) = statement else return true
   not fields.is_empty() or reads.has(id)
 }
@@ -102,6 +152,8 @@ fn is_needed<P: Owned>(statement: Statement<P>, reads: Set<VariableId>) -> Bool 
 // The tag whose empty record can stand in for a call's callee. A call with a check needs the real
 // value, to know whether to fail.
 fn empty_callee<P: Owned>(call: Call<P>, has_fields: [Bool]) -> Tag? {
+  claim result == new_callee(call, has_fields)
+
   :direct(tag) = call.target else return none
   if has_fields[tag] or call.needs_check or not is_inert(call.record) { none } else { tag }
 }
@@ -109,9 +161,150 @@ fn empty_callee<P: Owned>(call: Call<P>, has_fields: [Bool]) -> Tag? {
 // Whether nothing but its value is lost by leaving an expression out. Any primitive may have an
 // effect, a call may fail or never end, and a block may bind a global.
 fn is_inert<P: Owned>(expr: Expr<P>) -> Bool {
+  claim result == only_gives_value(expr)
+
   match expr {
     :variable(_) | :record(_, _) => true
     :branch(condition, yes, no) => is_inert(condition) and is_inert(yes) and is_inert(no)
     :primitive(_, _) | :call(_) | :block(_, _) => false
+  }
+}
+
+// The claims above are written in terms of these definitions.
+
+// Whether `after` is `before` with its code trimmed, and is otherwise the same.
+pub spec fn is_trimmed<P: Owned>(
+  after: Program<P>,
+  before: Program<P>,
+  resolved: resolve.Program<P>,
+) -> Bool {
+  has_fields = before.functions.map(function => function.captures.size > 0)
+  identical(after, Program { ..before, main: after.main, functions: after.functions })
+    and is_code(after.main, before.main, has_fields)
+    and after.functions.size == before.functions.size
+    and every tag, function in before.functions {
+      is_function(after.functions[tag], function, has_fields, has_helper_block(resolved, tag))
+    }
+}
+
+spec fn has_helper_block<P: Owned>(resolved: resolve.Program<P>, tag: Int) -> Bool {
+  resolved.functions.get(tag) is some(function)
+    and any id in function.mentions { resolved.roles.get(id) is some(:helper(_)) }
+}
+
+// A body loses its outermost block just when that was made for helpers, and is left empty.
+pub spec fn is_function<P: Owned>(
+  after: Function<P>,
+  before: Function<P>,
+  has_fields: [Bool],
+  has_block: Bool,
+) -> Bool {
+  original = before.body else return identical(after, before)
+  body = after.body else return false
+  identical(after, Function { ..before, body: after.body })
+    and ((has_block and is_code(:block([], body), original, has_fields))
+      or (not (has_block and body is :block([], _)) and is_code(body, original, has_fields)))
+}
+
+// Whether main or a body has been trimmed, going by what it reads afterward.
+pub spec fn is_code<P: Owned>(after: Expr<P>, before: Expr<P>, has_fields: [Bool]) -> Bool {
+  any reads: Set<VariableId> {
+    (every id: VariableId { reads.has(id) == is_read(after, id) })
+      and is_expression(after, before, has_fields, reads)
+  }
+}
+
+pub spec fn is_expression<P: Owned>(
+  after: Expr<P>,
+  before: Expr<P>,
+  has_fields: [Bool],
+  reads: Set<VariableId>,
+) -> Bool {
+  match after {
+    :variable(_) | :record(_, _) => identical(after, before)
+    :primitive(primitive, arguments) => before is :primitive(same, originals)
+      and identical(same, primitive)
+      and arguments.size == originals.size
+      and every i, argument in arguments {
+        is_expression(argument, originals[i], has_fields, reads)
+      }
+    :call(call) => before is :call(original)
+      and call.target == original.target
+      and call.needs_check == original.needs_check
+      and (if new_callee(original, has_fields) is some(tag) {
+        call.record is :record(same, []) and same == tag
+      } else {
+        is_expression(call.record, original.record, has_fields, reads)
+      })
+      and call.arguments.size == original.arguments.size
+      and every i, argument in call.arguments {
+        is_expression(argument, original.arguments[i], has_fields, reads)
+      }
+    :branch(condition, yes, no) => before is :branch(a, b, c)
+      and is_expression(condition, a, has_fields, reads)
+      and is_expression(yes, b, has_fields, reads)
+      and is_expression(no, c, has_fields, reads)
+    :block(statements, last) => before is :block(originals, value) and {
+      kept = originals.filter(statement => stays(statement, reads))
+      statements.size == kept.size
+        and (every i, statement in statements {
+          is_statement(statement, kept[i], has_fields, reads)
+        })
+        and is_expression(last, value, has_fields, reads)
+    }
+  }
+}
+
+pub spec fn is_statement<P: Owned>(
+  after: Statement<P>,
+  before: Statement<P>,
+  has_fields: [Bool],
+  reads: Set<VariableId>,
+) -> Bool {
+  match after {
+    :bind(id, value) => before is :bind(same, original)
+      and same == id
+      and is_expression(value, original, has_fields, reads)
+    :run(effect) => before is :run(original) and is_expression(effect, original, has_fields, reads)
+  }
+}
+
+pub spec fn stays<P: Owned>(statement: Statement<P>, reads: Set<VariableId>) -> Bool {
+  if statement is :bind(id, :record(_, [])) { reads.has(id) }
+}
+
+spec fn new_callee<P: Owned>(call: Call<P>, has_fields: [Bool]) -> Tag? {
+  if call.target is :direct(tag)
+      and has_fields.get(tag) == false
+      and not call.needs_check
+      and only_gives_value(call.record) {
+    tag
+  } else {
+    none
+  }
+}
+
+spec fn only_gives_value<P: Owned>(expr: Expr<P>) -> Bool {
+  expr is :variable(_) | :record(_, _)
+    or (expr is :branch(a, b, c)
+      and only_gives_value(a)
+      and only_gives_value(b)
+      and only_gives_value(c))
+}
+
+// This leaves out records' fields, which are never helpers.
+pub spec fn is_read<P: Owned>(expr: Expr<P>, id: VariableId) -> Bool {
+  match expr {
+    :variable(same) => same == id
+    :record(_, _) => false
+    :primitive(_, arguments) => any argument in arguments { is_read(argument, id) }
+    :call(call) => is_read(call.record, id)
+      or any argument in call.arguments { is_read(argument, id) }
+    :branch(condition, yes, no) => is_read(condition, id) or is_read(yes, id) or is_read(no, id)
+    :block(statements, last) => is_read(last, id) or any statement in statements {
+      match statement {
+        :bind(_, part) | :run(part) => is_read(part, id)
+      }
+    }
   }
 }
