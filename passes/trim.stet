@@ -34,10 +34,23 @@ pub fn trim<P: Owned>(edit program: Program<P>, resolved: resolve.Program<P>) {
 fn trim_code<P: Owned>(edit code: Expr<P>, has_fields: [Bool]) {
   claim is_code(code, old code, has_fields)
 
+  // No empty record is bound for nothing, and nothing that's read loses its binding.
+  claim every id: VariableId {
+    (if binds(code, id, only_empty: true) { is_read(code, id) })
+      and if is_read(code, id) and binds(old code, id, only_empty: false) {
+        binds(code, id, only_empty: false)
+      }
+  }
+
+  // No primitive or call is lost.
+  claim step_count(code) == step_count(old code)
+
   var reads = Set<VariableId>()
   add_reads(code, has_fields, edit reads)
   trim_expression(edit code, has_fields, reads)
   proof keeps_reads(code, old code, has_fields, reads)
+  proof keeps_bindings(code, old code, has_fields, reads)
+  proof keeps_steps(code, old code, has_fields, reads)
 }
 
 fn without_empty_block<P: Owned>(take body: Expr<P>) -> Expr<P> {
@@ -306,5 +319,43 @@ pub spec fn is_read<P: Owned>(expr: Expr<P>, id: VariableId) -> Bool {
         :bind(_, part) | :run(part) => is_read(part, id)
       }
     }
+  }
+}
+
+// With `only_empty`, it has to be bound directly to an empty record.
+spec fn binds<P: Owned>(expr: Expr<P>, id: VariableId, only_empty: Bool) -> Bool {
+  match expr {
+    :variable(_) | :record(_, _) => false
+    :primitive(_, arguments) => any argument in arguments { binds(argument, id, only_empty) }
+    :call(call) => binds(call.record, id, only_empty)
+      or any argument in call.arguments { binds(argument, id, only_empty) }
+    :branch(condition, yes, no) =>
+      binds(condition, id, only_empty) or binds(yes, id, only_empty) or binds(no, id, only_empty)
+    :block(statements, last) => binds(last, id, only_empty) or any statement in statements {
+      match statement {
+        :bind(same, value) => (same == id and (not only_empty or value is :record(_, [])))
+          or binds(value, id, only_empty)
+        :run(effect) => binds(effect, id, only_empty)
+      }
+    }
+  }
+}
+
+// How many primitives and calls are written in an expression.
+spec fn step_count<P: Owned>(expr: Expr<P>) -> Int {
+  match expr {
+    :variable(_) | :record(_, _) => 0
+    :primitive(_, arguments) => 1 + arguments.sum(argument => step_count(argument))
+    :call(call) =>
+      1 + step_count(call.record) + call.arguments.sum(argument => step_count(argument))
+    :branch(condition, yes, no) => step_count(condition) + step_count(yes) + step_count(no)
+    :block(statements, last) =>
+      step_count(last) + statements.sum(statement => statement_steps(statement))
+  }
+}
+
+spec fn statement_steps<P: Owned>(statement: Statement<P>) -> Int {
+  match statement {
+    :bind(_, part) | :run(part) => step_count(part)
   }
 }

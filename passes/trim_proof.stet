@@ -1,4 +1,4 @@
-// Why the variables that are found before the code is trimmed are those that it reads afterward.
+// Why trimmed code reads the variables that were found beforehand, and loses nothing that it needs.
 part of trim
 
 spec fn will_read<P: Owned>(expr: Expr<P>, id: VariableId, has_fields: [Bool]) -> Bool {
@@ -27,4 +27,91 @@ proof fn keeps_reads<P: Owned>(
 ) {
   require is_expression(after, before, has_fields, reads)
   claim every id: VariableId { is_read(after, id) == will_read(before, id, has_fields) }
+}
+
+proof fn keeps_bindings<P: Owned>(
+  after: Expr<P>,
+  before: Expr<P>,
+  has_fields: [Bool],
+  reads: Set<VariableId>,
+) {
+  require is_expression(after, before, has_fields, reads)
+  claim every id: VariableId {
+    if binds(after, id, only_empty: true) { reads.has(id) }
+  }
+
+  claim every id in reads {
+    if binds(before, id, only_empty: false) { binds(after, id, only_empty: false) }
+  }
+
+  prove every id in reads {
+    if binds(before, id, only_empty: false) { binds(after, id, only_empty: false) }
+  } by {
+    keeps_binding(after, before, has_fields, reads, id)
+  }
+}
+
+proof fn keeps_binding<P: Owned>(
+  after: Expr<P>,
+  before: Expr<P>,
+  has_fields: [Bool],
+  reads: Set<VariableId>,
+  id: VariableId,
+) {
+  require is_expression(after, before, has_fields, reads), reads.has(id)
+  claim if binds(before, id, only_empty: false) { binds(after, id, only_empty: false) }
+
+  if before is :call(call) { is_bare(call.record, id) }
+}
+
+proof fn is_bare<P: Owned>(expr: Expr<P>, id: VariableId) {
+  claim if only_gives_value(expr) {
+    not binds(expr, id, only_empty: false) and step_count(expr) == 0
+  }
+}
+
+proof fn keeps_steps<P: Owned>(
+  after: Expr<P>,
+  before: Expr<P>,
+  has_fields: [Bool],
+  reads: Set<VariableId>,
+) {
+  require is_expression(after, before, has_fields, reads)
+  claim step_count(after) == step_count(before)
+
+  if after is :primitive(_, arguments) and before is :primitive(_, originals) {
+    prove every i, argument in arguments { step_count(argument) == step_count(originals[i]) } by {
+      keeps_steps(argument, originals[i], has_fields, reads)
+    }
+  } else if after is :call(call) and before is :call(original) {
+    is_bare(original.record, 0)
+    if new_callee(original, has_fields) is none {
+      keeps_steps(call.record, original.record, has_fields, reads)
+    }
+
+    prove every i, argument in call.arguments {
+      step_count(argument) == step_count(original.arguments[i])
+    } by {
+      keeps_steps(argument, original.arguments[i], has_fields, reads)
+    }
+  } else if after is :branch(condition, yes, no) and before is :branch(a, b, c) {
+    keeps_steps(condition, a, has_fields, reads)
+    keeps_steps(yes, b, has_fields, reads)
+    keeps_steps(no, c, has_fields, reads)
+  } else if after is :block(statements, last) and before is :block(originals, value) {
+    keeps_steps(last, value, has_fields, reads)
+    kept = originals.filter(statement => stays(statement, reads))
+    prove every i, statement in statements {
+      statement_steps(statement) == statement_steps(kept[i])
+    } by {
+      match statement {
+        :bind(_, part) | :run(part) => match kept[i] {
+          :bind(_, original) | :run(original) => keeps_steps(part, original, has_fields, reads)
+        }
+      }
+    }
+
+    prove kept.sum(statement => statement_steps(statement))
+      == originals.sum(statement => statement_steps(statement))
+  }
 }
