@@ -107,7 +107,6 @@ pub proof fn survives_trimming<P: Owned>(
   claim can_declare(after)
 
   has_fields = before.functions.map(function => function.captures.size > 0)
-  prove has_same_tables(after, before, has_fields)
   prove every code: Expr<P> {
     every original: Expr<P> {
       every reads: Set<VariableId> {
