@@ -107,15 +107,10 @@ variant V0 = scale#0[]
 variant V1 = twice#1[]
 global rate.0
 fn scale#0[](x.1) = multiply(x.1, rate.0)
-fn twice#1[](x.3) = {
-  let scale.2 = scale#0[]
-  scale#0(scale.2, scale#0(scale.2, x.3))
-}
+fn twice#1[](x.3) = scale#0(scale#0[], scale#0(scale#0[], x.3))
 main = {
   let rate.0 = number(3)
-  let scale.2 = scale#0[]
-  let twice.4 = twice#1[]
-  twice#1(twice.4, number(5))
+  twice#1(twice#1[], number(5))
 }
 ```
 
@@ -125,6 +120,8 @@ Without the option, `scale` would hold `rate`, and `twice` would hold `scale`.
 - A **global** is any other variable that's declared outside every literal, and that some literal refers to. No record holds one either. Main binds it where it did before, and bodies read it directly, even after its block has ended. So give each of `globals` a place that lasts for the whole run.
 - A record holds the other outer variables that its function refers to, also from literals inside it, and the fields of each outer helper that it mentions. Each is held once, in order of declaration.
 - If two variables of one name meet in a record, the first keeps it, and the case's later field gets another, such as `x_3`.
+- A direct call of a function with no fields has the empty record in place of its callee. **It keeps its callee if it needs a check, or if there's a primitive, a call or a block in the callee,** so a backend still has to evaluate any callee that isn't a record.
+- A helper whose record is empty is bound only in the code that still reads it, with main and each body counted separately. Other bindings, the source's blocks, records' fields and the globals all stay, even if they're empty or unread.
 
 **Globals assume that no record outlives one run of main.** A record that's kept for a second run would read that run's globals, which may not even be bound.
 
@@ -171,8 +168,9 @@ The rewritten program has no function values, because its type has no way to wri
 The proofs start from the *resolved* program, which is yours with its variables numbered, its literals lifted out and their captures listed. For lean records it lists, in place of the captures, the outer variables that each literal's own code mentions, and says which are helpers and where the others are declared. The proofs are about the calls of `rewrite` that return, with a `routes` that has no effects.
 
 ### Proved
-- **The result is the resolved program,** expression for expression, with a record in place of each literal and a target for each call. A record's fields are the captures that were listed for its function, and so are its case's. With lean records, a function also begins by binding just the helpers that it mentions, and its captures are as follows.
-- **A lean record holds just what it needs:** the variables that its function mentions, and the fields of the records that it makes, less those that it declares. They're in order, with no helper, no global and nothing twice. Its case's fields have different names, and the first variable of each name keeps it.
+- **The result is the resolved program,** expression for expression, with a record in place of each literal and a target for each call. A record's fields are the captures that were listed for its function, and so are its case's. With lean records, a function also begins by binding just the helpers that it mentions, and its captures are as follows. That code is then trimmed, but only with the option.
+- **Trimming changes just three things.** It replaces the callees described above. It drops each binding of an empty record that its code no longer reads, and no other binding. And it drops the block in which a function made its helpers, if that's left empty. No primitive or call is lost. Here a record's fields don't count as reads, and that they never name such a binding is only tested.
+- **A lean record holds just these:** the variables that its function mentions in the source, and the fields of the records that it makes, less those that it declares. They're in order, with no helper, no global and nothing twice. Its case's fields have different names, and the first variable of each name keeps it.
 - **The globals** are main's variables that a literal mentions, apart from helpers, in order. There are none without the option.
 - **The variants can be declared in the order given.** Each comes once, after the variants of its unboxed fields, so its size is finite, and it's the lowest that could come next. That no more fields are boxed than should be is only tested.
 - **The analysis misses nothing.** In main and in each function that's called, it follows every value through variables, branches, arguments, results and all of a primitive's routes. [passes/found.stet](passes/found.stet) states those rules.
@@ -185,8 +183,9 @@ Those proofs need each variable to be bound to one thing, and each call to have 
 
 ### Only tested
 These are tried on examples and on generated programs:
-- **Resolving.** Each literal's origin and captures are what a plain reading of the source gives, so a record has no spare fields. So are the lean records and the globals. A body uses only what's in scope.
+- **Resolving.** Each literal's origin and captures are what a plain reading of the source gives, so an ordinary record has no spare fields. So are the lean records and the globals. A body uses only what's in scope.
 - **That the rules of the analysis fit real runs.** The rewritten program runs the same primitives on the same values in the same order, and ends with the same result or failure. Two separate interpreters are compared. As it runs, a call with no check only gets its targets, and a record is only in places of its variant. The same goes for lean records, where no global is read before it's bound.
+- **That trimmed code still binds all that it reads,** in records' fields too, and that the bindings it drops are helpers'. It's compared with a plain reading of the rules.
 - **That lean records change nothing else,** such as the calls' targets, the variants' tags and what's refused.
 - **Which fields are boxed.** They're just those that a plain search of the variants finds.
 - **That the flow graph has no spare edges or places.** The calls' targets, the variants, and the variant of each place in code that's called are exactly those that a plain, separate 0-CFA finds.

@@ -29,7 +29,8 @@ import ./target
 // With `lean_records`, no record has a field for a helper, which is a name that's bound directly to
 // a literal, or for any other variable that's declared outside every literal. A function makes a
 // helper's record afresh, and reads the others as globals. So no record may outlive its run of
-// main.
+// main. An empty record is written in place of a direct call's callee where that loses nothing, and
+// a helper with an empty record is only bound in code that still reads it.
 pub fn rewrite<P: Owned + Copy>(
   program: source.Expr<P>,
   routes: fn(P, Size) -> List<Route>,

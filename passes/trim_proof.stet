@@ -64,6 +64,7 @@ proof fn keeps_binding<P: Owned>(
   if before is :call(call) { is_bare(call.record, id) }
 }
 
+// A callee that's replaced has no binding, primitive or call to lose.
 proof fn is_bare<P: Owned>(expr: Expr<P>, id: VariableId) {
   claim if only_gives_value(expr) {
     not binds(expr, id, only_empty: false) and step_count(expr) == 0
