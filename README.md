@@ -163,28 +163,33 @@ Lean records make these shapes slow, where the variables are declared inside a l
 | Each helper mentions all those before it, and a variable of its own | the cube, since the code lists the fields of each record that it makes | 1,000 helpers: 0.8 s and 1.7 GB |
 
 ## What's proved, and what's tested
-The rewritten program has no function values, because its type has no way to write one.
+The rewritten program has no function values, because its type has no way to write one. **That it gives the same results as your program, in the same order, is tested and not proved.**
 
-The proofs start from the *resolved* program, which is yours with its variables numbered, its literals lifted out and their captures listed. For lean records it lists, in place of the captures, the outer variables that each literal's own code mentions, and says which are helpers and where the others are declared. The proofs are about the calls of `rewrite` that return, with a `routes` that has no effects.
+The proofs don't cover the first pass, which *resolves* your program. That pass finds which binding each name means, which names are helpers, and which outer variables each literal uses. It's only tested, and the rules below take its answers as right. They're about the calls of `rewrite` that return, with a `routes` that has no effects.
 
 ### Proved
-- **The result is the resolved program,** expression for expression, with a record in place of each literal and a target for each call. A record's fields are the captures that were listed for its function, and so are its case's. With lean records, a function also begins by binding just the helpers that it mentions, and its captures are as follows. That code is then trimmed, but only with the option.
-- **Trimming changes just three things.** It replaces the callees described above. It drops each binding of an empty record that its code no longer reads, and no other binding. And it drops the block in which a function made its helpers, if that's left empty. No primitive or call is lost. Here a record's fields don't count as reads, and that they never name such a binding is only tested.
-- **A lean record holds just these:** the variables that its function mentions in the source, and the fields of the records that it makes, less those that it declares. They're in order, with no helper, no global and nothing twice. Its case's fields have different names, and the first variable of each name keeps it.
-- **The globals** are main's variables that a literal mentions, apart from helpers, in order. There are none without the option.
-- **The variants can be declared in the order given.** Each comes once, after the variants of its unboxed fields, so its size is finite, and it's the lowest that could come next. That no more fields are boxed than should be is only tested.
-- **The analysis misses nothing.** In main and in each function that's called, it follows every value through variables, branches, arguments, results and all of a primitive's routes. [passes/found.stet](passes/found.stet) states those rules.
-- **A call covers just the functions that were found to reach it** and take its number of arguments. It's direct if there's one, has a dispatcher only if there are more, and has a check just when something else can arrive.
+- **The result is your resolved program,** expression for expression, with a record in place of each literal and a target for each call. A record and its case have a field for each of the function's captures. With lean records, the code differs only as the last list below says.
+- **The analysis misses nothing.** In main and in each function that's called, it follows every value through variables, branches, arguments, results and the routes that you give. [passes/found.stet](passes/found.stet) states those rules.
+- **A call covers just the functions that were found to reach it** and take its number of arguments. It's direct if there's one, and has a dispatcher only if there are more. It has a check just when something else was found to reach it.
 - **A call can enter any of its targets.** They all have bodies, take its arguments, and are in one variant.
-- **Each tag has one case, in one variant.** Each variable, store and result has the variant of all the tags that were found to reach it, and has none if none were.
-- **Nothing is added to what the flow graph calls for.** The solver puts no value anywhere, and gives no function a body, that it could have left out. Two tags share a variant only if they must, for each of the graph's places to have just one.
+- **Each tag has one case, in one variant.** Each variable, store and result has the variant of the tags that were found to reach it, or none if none were.
+- **The variants can be declared in the order given.** Each comes once, after the variants of its unboxed fields, so its size is finite. It's the lowest that could come next. That no more fields are boxed than should be is only tested.
+- **Dispatchers, variants and the set of bodies are as small as the flow graph allows.** That graph is the analysis's map of where values can move in your program. That it has nothing spare in it is only tested.
 
-Those proofs need each variable to be bound to one thing, and each call to have its own number. Both are checked on every call of `rewrite`, which would panic otherwise. The proofs don't look at what a primitive is, and were run with Int and with the primitives of the demo and of test/large.stet.
+With lean records, these are proved too:
+- **A record holds just the variables that it needs,** in order, with no helper, no global and nothing twice. It needs the outer variables that its function mentions, and those in the records that its function makes. Its case's fields have different names, and the first variable of each name keeps it.
+- **The globals** are main's variables that a literal mentions, apart from helpers, in order. There are none without the option.
+- **A function begins by binding just the outer helpers that it mentions.** The code is then trimmed, which changes just three things, and loses no primitive or call:
+  1. The empty record replaces the callees that "Lean records" describes. A branch in such a callee goes too, so its condition is no longer tested.
+  2. A binding of an empty record is dropped just when its code no longer reads it. The proof doesn't count a record's fields as reads, and that no field needs a dropped binding is only tested.
+  3. The block in which a function made its helpers is dropped if it's left empty.
+
+The proofs need each variable to be bound to one thing, and each call to have its own number. Both are checked on every call of `rewrite`, which would panic otherwise. The proofs don't look at what a primitive is, and were run with Int and with the primitives of the demo and of test/large.stet.
 
 ### Only tested
 These are tried on examples and on generated programs:
 - **Resolving.** Each literal's origin and captures are what a plain reading of the source gives, so an ordinary record has no spare fields. So are the lean records and the globals. A body uses only what's in scope.
-- **That the rules of the analysis fit real runs.** The rewritten program runs the same primitives on the same values in the same order, and ends with the same result or failure. Two separate interpreters are compared. As it runs, a call with no check only gets its targets, and a record is only in places of its variant. The same goes for lean records, where no global is read before it's bound.
+- **That both programs do the same thing.** The rewritten program runs the same primitives on the same values in the same order, and ends with the same result or failure. Two separate interpreters are compared. As it runs, a call with no check only gets its targets, and a record is only in places of its variant. The same goes for lean records, where no global is read before it's bound.
 - **That trimmed code still binds all that it reads,** in records' fields too, and that the bindings it drops are helpers'. It's compared with a plain reading of the rules.
 - **That lean records change nothing else,** such as the calls' targets, the variants' tags and what's refused.
 - **Which fields are boxed.** They're just those that a plain search of the variants finds.
