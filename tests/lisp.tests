@@ -9,6 +9,8 @@ import ../source { Expr, Function, Route, Statement }
 
 pub type Op =
   | number(Int)
+  // A constant that isn't a valid condition.
+  | text
   | add
   | subtract
   | multiply
@@ -32,7 +34,7 @@ pub type Op =
 
 pub fn routes(op: Op, argument_count: Size) -> List<Route> {
   match op {
-    :number(_) | :add | :subtract | :multiply | :less => []
+    :number(_) | :text | :add | :subtract | :multiply | :less => []
     :print => [Route { from: :argument(0), to: :returned }]
     :select => [
       Route { from: :argument(1), to: :returned },
@@ -93,6 +95,7 @@ fn expression(edit input: scan.Scanner, lines: scan.LineIndex) -> Expr<Op> {
 
 fn operation(name: Str) -> Op? {
   match name.split('.').list() {
+    ["text"] => :text
     ["+"] => :add
     ["-"] => :subtract
     ["*"] => :multiply

@@ -1,8 +1,8 @@
 // Runs the test language's primitives, for an interpreter whose functions are of type F.
 import ./lisp { Op }
 
-pub type Value<F: Owned> = number(Int) | cell(Text, Int) | function(F)
-pub type Stop = bad_call | bad_primitive | out_of_calls
+pub type Value<F: Owned> = number(Int) | text | cell(Text, Int) | function(F)
+pub type Stop = bad_call | bad_condition | bad_primitive | out_of_calls
 
 // All that can be seen of a run: each primitive with its arguments, and then how it ended.
 pub data Run { steps: List<Text>, ending: Text }
@@ -13,14 +13,21 @@ pub data Machine<F: Owned> {
   calls_left: Int = 300,
 }
 
-pub fn Value.is_true(self) -> Bool { self is not :number(0) }
+fn Value.is_true(self) -> Bool { self is not :number(0) }
 
 pub fn Value.describe(self) -> Text {
   match self {
     :number(n) => "{n}"
+    :text => "text"
     :cell(kind, at) => "{kind}#{at}"
     :function(_) => "function"
   }
+}
+
+// Cells and functions count as true, so that untyped programs get far.
+pub fn Machine.branch(self, condition: Value<F>) -> Bool {
+  if condition is :text { fail Stop.bad_condition }
+  condition.is_true()
 }
 
 // A generated program may never end, so both interpreters stop it at the same call.
@@ -33,6 +40,7 @@ pub fn Machine.apply<F: Owned + Copy>(edit self, op: Op, arguments: [Value<F>]) 
   @steps.push("{op} {arguments.map(argument => argument.describe()).join(" ")}")
   match (op, arguments) {
     (:number(n), []) => :number(n)
+    (:text, []) => :text
     (:add, [:number(a), :number(b)]) => :number(a +% b)
     (:subtract, [:number(a), :number(b)]) => :number(a -% b)
     (:multiply, [:number(a), :number(b)]) => :number(a *% b)

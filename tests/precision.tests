@@ -84,7 +84,7 @@ fn Model.evaluate(edit self, expr: resolve.Expr<Op>) -> Set<Value> {
 
 fn Model.primitive(edit self, op: Op, given: [Set<Value>]) -> Set<Value> {
   match op {
-    :number(_) | :add | :subtract | :multiply | :less => {}
+    :number(_) | :text | :add | :subtract | :multiply | :less => {}
     :print => return given[0]
     :select => return given[1].union(given[2])
     :get(kind) => return @at(:cells(kind))

@@ -37,10 +37,9 @@ fn evaluate(edit machine: Machine<Closure>, expr: Expr<Op>, scope: Scope) -> Val
       for i, name in closure.function.parameters { inner.push((name, Frozen.of(values[i]))) }
       evaluate(edit machine, closure.function.body, inner)
     }
-    :branch(condition, yes, no) => if evaluate(edit machine, condition, scope).is_true() {
-      evaluate(edit machine, yes, scope)
-    } else {
-      evaluate(edit machine, no, scope)
+    :branch(condition, yes, no) => {
+      tested = evaluate(edit machine, condition, scope)
+      evaluate(edit machine, if machine.branch(tested) { yes } else { no }, scope)
     }
     :block(statements, last) => {
       var inner = copy scope
@@ -73,6 +72,7 @@ test ending {
   "(do (rec (sum (n) (if n (+ n (sum (- n 1))) 0))) (sum 4))" => "10"
   "(do (let c (cell.a 0)) (set.a c (fn (x) x)) ((get.a c) 7))" => "7"
   "((fn (x) x))"                                         => "bad_call"
+  "(if (text) 1 1)"                                      => "bad_condition"
   "(+ 1 (fn () 1))"                                      => "bad_primitive"
   "(do (rec (spin () (spin))) (spin))"                   => "out_of_calls"
 }

@@ -38,10 +38,9 @@ fn Interpreter.evaluate(edit self, expr: Expr<Op>, edit frame: Frame) -> Value<R
     :record(tag, fields) =>
       :function(Record { tag, fields: Frozen.of(fields.map(id => frame[id])) })
     :call(call) => @call(call, edit frame)
-    :branch(condition, yes, no) => if @evaluate(condition, edit frame).is_true() {
-      @evaluate(yes, edit frame)
-    } else {
-      @evaluate(no, edit frame)
+    :branch(condition, yes, no) => {
+      tested = @evaluate(condition, edit frame)
+      @evaluate(if @machine.branch(tested) { yes } else { no }, edit frame)
     }
     :block(statements, last) => {
       for statement in statements {

@@ -197,3 +197,31 @@ test "a callee that never ends still doesn't" {
   expect code("(do (rec (spin (f) (if f (spin f) f))) ((spin (fn () 1))))").last()
     == "gives out_of_calls"
 }
+
+test "a callee still stops at a bad condition" {
+  (condition, listed, ending) = each(("(text)", "text", "bad_condition"), ("1", "1", "1"))
+  expect code("(do (let f (fn () 1)) (let c {condition}) ((if c f f)))") == [
+    "fn f#0[]() = 1",
+    "main = \{ let f.0 = f#0[]; let c.1 = {listed}; f#0((if c.1 then f.0 else f.0)) }",
+    "gives {ending}",
+  ]
+}
+
+test "a function makes the helper that its callee's branch reads" {
+  expect code("(do (let f (fn () 1)) (let g (fn (c) ((if c f f)))) (g 0))") == [
+    "fn f#0[]() = 1",
+    `fn g#1[](c.1) = { let f.0 = f#0[]; f#0((if c.1 then f.0 else f.0)) }`,
+    `main = { g#1(g#1[], 0) }`,
+    "gives 1",
+  ]
+}
+
+test "a variable gives way to the empty record even if a branch chose it, and so does a literal" {
+  expect code("(do (let f (fn () 1)) (let h (if 0 f f)) (h))") == [
+    "fn f#0[]() = 1",
+    `main = { let f.0 = f#0[]; let h.1 = (if 0 then f.0 else f.0); f#0(f#0[]) }`,
+    "gives 1",
+  ]
+
+  expect code("((fn () 1))") == ["fn #0[]() = 1", "main = #0(#0[])", "gives 1"]
+}
