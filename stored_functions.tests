@@ -95,7 +95,8 @@ test "a primitive can both keep a function and return one" {
 test "a direct call still evaluates its callee, and before its arguments" {
   program = rewritten("((do 1 (fn (a b) 4)) 2 3)")
   expect program.main is :call(call) and call.target == :direct(0)
-  expect target_model.run(program).steps == [1, 2, 3, 4].map(n => "number({n}) ")
+  expect target_model.run(program).steps
+    == ["number(1) ", "number(2) ", "number(3) ", "call 1:12", "number(4) "]
 }
 
 test "a bad call still fails, after its arguments" {

@@ -42,7 +42,7 @@ fn trim_code<P: Owned>(edit code: Expr<P>, has_fields: [Bool]) {
       }
   }
 
-  // No primitive or call is lost.
+  // Nothing that could fail or have an effect is lost.
   claim step_count(code) == step_count(old code)
 
   var reads = Set<VariableId>()
@@ -341,14 +341,14 @@ spec fn binds<P: Owned>(expr: Expr<P>, id: VariableId, only_empty: Bool) -> Bool
   }
 }
 
-// How many primitives and calls are written in an expression.
+// How many primitives, calls and branches are written in an expression.
 spec fn step_count<P: Owned>(expr: Expr<P>) -> Int {
   match expr {
     :variable(_) | :record(_, _) => 0
     :primitive(_, arguments) => 1 + arguments.sum(argument => step_count(argument))
     :call(call) =>
       1 + step_count(call.record) + call.arguments.sum(argument => step_count(argument))
-    :branch(condition, yes, no) => step_count(condition) + step_count(yes) + step_count(no)
+    :branch(condition, yes, no) => 1 + step_count(condition) + step_count(yes) + step_count(no)
     :block(statements, last) =>
       step_count(last) + statements.sum(statement => statement_steps(statement))
   }

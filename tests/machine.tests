@@ -4,7 +4,8 @@ import ./lisp { Op }
 pub type Value<F: Owned> = number(Int) | text | cell(Text, Int) | function(F)
 pub type Stop = bad_call | bad_condition | bad_primitive | out_of_calls
 
-// All that can be seen of a run: each primitive with its arguments, and then how it ended.
+// All that can be seen of a run: each primitive with its arguments, each condition and each
+// function that's entered, and then how it ended.
 pub data Run { steps: List<Text>, ending: Text }
 
 pub data Machine<F: Owned> {
@@ -25,13 +26,15 @@ pub fn Value.describe(self) -> Text {
 }
 
 // Cells and functions count as true, so that untyped programs get far.
-pub fn Machine.branch(self, condition: Value<F>) -> Bool {
+pub fn Machine.branch(edit self, condition: Value<F>) -> Bool {
+  @steps.push("if {condition.describe()}")
   if condition is :text { fail Stop.bad_condition }
   condition.is_true()
 }
 
 // A generated program may never end, so both interpreters stop it at the same call.
-pub fn Machine.count_call(edit self) {
+pub fn Machine.enter(edit self, label: Str) {
+  @steps.push("call {label}")
   if @calls_left == 0 { fail Stop.out_of_calls }
   @calls_left -= 1
 }

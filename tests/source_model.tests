@@ -32,7 +32,7 @@ fn evaluate(edit machine: Machine<Closure>, expr: Expr<Op>, scope: Scope) -> Val
       values = arguments.map(argument => evaluate(edit machine, argument, scope))
       :function(closure) = called else fail Stop.bad_call
       if closure.function.parameters.size != values.size { fail Stop.bad_call }
-      machine.count_call()
+      machine.enter(closure.function.label)
       var inner = with_group(closure.scope, closure.group)
       for i, name in closure.function.parameters { inner.push((name, Frozen.of(values[i]))) }
       evaluate(edit machine, closure.function.body, inner)
@@ -79,4 +79,9 @@ test ending {
 
 test "a bad call fails after its callee and arguments have been evaluated" {
   expect run(parse("(1 2)")) == Run { steps: ["number(1) ", "number(2) "], ending: "bad_call" }
+}
+
+test "a run lists its conditions and calls among its primitives" {
+  expect run(parse("((if 0 1 (fn () 2)))")).steps
+    == ["number(0) ", "if 0", "call 1:14", "number(2) "]
 }

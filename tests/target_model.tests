@@ -76,7 +76,7 @@ fn Interpreter.call(edit self, call: Call<Op>, edit frame: Frame) -> Value<Recor
 }
 
 fn Interpreter.enter(edit self, record: Record, arguments: [Value<Record>]) -> Value<Record> {
-  @machine.count_call()
+  @machine.enter(@program.origins[record.tag].label)
   function = copy @program.functions[record.tag]
   body = function.body else panic("a function with no body was called")
   if record.fields.size != function.captures.size { panic("a record has the wrong fields") }
