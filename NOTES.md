@@ -5,12 +5,10 @@
 - **What may a primitive do with a function?** It may keep it and hand it back, and its user says how. It may not call it, compare it or look inside it, and the package can't check that.
 - **What is a "possible target"?** Which functions really reach a call is undecidable. We take those that the analysis finds, with one answer for each variable, whoever the caller is (0-CFA).
 - **How does a dispatcher cover a function with the wrong number of parameters?** By the call's check, which fails as the source would. Such a function gets no case, and doesn't stop a call from being direct.
-- **Does every direct call of a function with no fields lose its callee?** The ticket says so, but that would break rules 2 and 8 for two kinds of call, so those keep theirs. One is a call that needs a check, which could no longer fail. The other has a primitive or a call in its callee, which would no longer run.
-- **What if the callee has a block in it?** The ticket replaces the callee, but also says that the source's blocks and other bindings stay, and the block may bind a global. So that callee stays too.
 
 ## Rules that must always hold
 1. The rewritten program has no function values in it.
-2. It gives the same result as my program, and runs the same primitives in the same order, even up to a failure. That holds with lean records too, where no global is read before it's bound.
+2. It gives the same result as my program, and runs the same primitives in the same order, even up to a failure. It tests the same conditions, on the same values, and in the same order among its primitives and calls. That holds with lean records too, where no global is read before it's bound.
 3. A dispatcher covers every function that can reach it.
 4. A dispatcher has no case for a function that can't flow to it, and a call with one possible target is a direct call.
 5. Every function literal has one tag, in one variant, and I can look up where it came from.
@@ -25,7 +23,7 @@
 - A call that no function can fit isn't refused, since it may never run. Its target is `nowhere`.
 - A recursive function begins by making new records for the members of its group that it mentions, itself included, so no record holds itself. It captures what those members need. A group doesn't share a record.
 - With lean records, a function makes an outer helper's record once, as it begins, and not at each mention. The function that declares a helper, or main, uses the binding where it's declared.
-- With lean records, a direct call of a function with no fields has the empty record in place of its callee, if it needs no check and the callee is made only of variables, literals and branches.
+- With lean records, a direct call of a function with no fields has the empty record in place of its callee, if it needs no check and the callee is just a variable or a literal. Any other callee stays, since a primitive or a call has to run, a branch may fail, and a block may bind a global.
 - A helper with an empty record is then bound only in the code that still reads it, with main and each body counted separately. Any use of its variable is a read, even in a callee that stays, or in a statement whose value is thrown away.
 - A function that's left with no helper to make afresh has no block for that. The source's blocks, other bindings, records' fields and the globals all stay, even if they're empty or unread.
 - A helper that's bound nowhere keeps its id and its variant in the table of variables.

@@ -120,7 +120,7 @@ Without the option, `scale` would hold `rate`, and `twice` would hold `scale`.
 - A **global** is any other variable that's declared outside every literal, and that some literal refers to. No record holds one either. Main binds it where it did before, and bodies read it directly, even after its block has ended. So give each of `globals` a place that lasts for the whole run.
 - A record holds the other outer variables that its function refers to, also from literals inside it, and the fields of each outer helper that it mentions. Each is held once, in order of declaration.
 - If two variables of one name meet in a record, the first keeps it, and the case's later field gets another, such as `x_3`.
-- A direct call of a function with no fields has the empty record in place of its callee. **It keeps its callee if it needs a check, or if there's a primitive, a call or a block in the callee,** so a backend still has to evaluate any callee that isn't a record.
+- A direct call of a function with no fields has the empty record in place of its callee. **It keeps its callee if it needs a check, or if the callee is anything but a variable or a literal,** such as a branch, whose condition may fail. So a backend still has to evaluate any callee that isn't a record.
 - A helper whose record is empty is bound only in the code that still reads it, with main and each body counted separately. Other bindings, the source's blocks, records' fields and the globals all stay, even if they're empty or unread.
 
 **Globals assume that no record outlives one run of main.** A record that's kept for a second run would read that run's globals, which may not even be bound.
@@ -179,8 +179,8 @@ The proofs don't cover the first pass, which *resolves* your program. That pass 
 With lean records, these are proved too:
 - **A record holds just the variables that it needs,** in order, with no helper, no global and nothing twice. It needs the outer variables that its function mentions, and those in the records that its function makes. Its case's fields have different names, and the first variable of each name keeps it.
 - **The globals** are main's variables that a literal mentions, apart from helpers, in order. There are none without the option.
-- **A function begins by binding just the outer helpers that it mentions.** The code is then trimmed, which changes just three things, and loses no primitive or call:
-  1. The empty record replaces the callees that "Lean records" describes. A branch in such a callee goes too, so its condition is no longer tested.
+- **A function begins by binding just the outer helpers that it mentions.** The code is then trimmed, which changes just three things, and loses no primitive, call or branch:
+  1. The empty record replaces the callees that "Lean records" describes.
   2. A binding of an empty record is dropped just when its code no longer reads it. The proof doesn't count a record's fields as reads, and that no field needs a dropped binding is only tested.
   3. The block in which a function made its helpers is dropped if it's left empty.
 
@@ -189,7 +189,7 @@ The proofs need each variable to be bound to one thing, and each call to have it
 ### Only tested
 These are tried on examples and on generated programs:
 - **Resolving.** Each literal's origin and captures are what a plain reading of the source gives, so an ordinary record has no spare fields. So are the lean records and the globals. A body uses only what's in scope.
-- **That both programs do the same thing.** The rewritten program runs the same primitives on the same values in the same order, and ends with the same result or failure. Two separate interpreters are compared. As it runs, a call with no check only gets its targets, and a record is only in places of its variant. The same goes for lean records, where no global is read before it's bound.
+- **That both programs do the same thing.** The rewritten program runs the same primitives and tests the same conditions, on the same values and in the same order among its calls. It ends with the same result or failure. Two separate interpreters are compared. As it runs, a call with no check only gets its targets, and a record is only in places of its variant. The same goes for lean records, where no global is read before it's bound.
 - **That trimmed code still binds all that it reads,** in records' fields too, and that the bindings it drops are helpers'. It's compared with a plain reading of the rules.
 - **That lean records change nothing else,** such as the calls' targets, the variants' tags and what's refused.
 - **Which fields are boxed.** They're just those that a plain search of the variants finds.

@@ -13,7 +13,8 @@ pub type Expr<P: Owned> =
   // Evaluates the callee and then the arguments. After that it fails, unless the callee is a
   // function that takes that many.
   | call(Expr<P>, List<Expr<P>>)
-  // A condition, what to evaluate if it's true, and what to evaluate if it isn't.
+  // A condition, what to evaluate if it's true, and what to evaluate if it isn't. Your language
+  // says which values are true, and may stop at one that's neither.
   | branch(Expr<P>, Expr<P>, Expr<P>)
   // Runs the statements in order, and gives the value of the last expression.
   | block(List<Statement<P>>, Expr<P>)

@@ -172,14 +172,11 @@ fn empty_callee<P: Owned>(call: Call<P>, has_fields: [Bool]) -> Tag? {
 }
 
 // Whether nothing but its value is lost by leaving an expression out. Any primitive may have an
-// effect, a call may fail or never end, and a block may bind a global.
+// effect, a call may fail or never end, a branch may fail, and a block may bind a global.
 fn is_inert<P: Owned>(expr: Expr<P>) -> Bool {
-  claim result == only_gives_value(expr)
-
   match expr {
     :variable(_) | :record(_, _) => true
-    :branch(condition, yes, no) => is_inert(condition) and is_inert(yes) and is_inert(no)
-    :primitive(_, _) | :call(_) | :block(_, _) => false
+    :primitive(_, _) | :call(_) | :branch(_, _, _) | :block(_, _) => false
   }
 }
 
@@ -290,19 +287,11 @@ spec fn new_callee<P: Owned>(call: Call<P>, has_fields: [Bool]) -> Tag? {
   if call.target is :direct(tag)
       and has_fields.get(tag) == false
       and not call.needs_check
-      and only_gives_value(call.record) {
+      and call.record is :variable(_) | :record(_, _) {
     tag
   } else {
     none
   }
-}
-
-spec fn only_gives_value<P: Owned>(expr: Expr<P>) -> Bool {
-  expr is :variable(_) | :record(_, _)
-    or (expr is :branch(a, b, c)
-      and only_gives_value(a)
-      and only_gives_value(b)
-      and only_gives_value(c))
 }
 
 // This leaves out records' fields, which are never helpers.

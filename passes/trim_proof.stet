@@ -60,15 +60,6 @@ proof fn keeps_binding<P: Owned>(
 ) {
   require is_expression(after, before, has_fields, reads), reads.has(id)
   claim if binds(before, id, only_empty: false) { binds(after, id, only_empty: false) }
-
-  if before is :call(call) { is_bare(call.record, id) }
-}
-
-// A callee that's replaced has no binding, primitive or call to lose.
-proof fn is_bare<P: Owned>(expr: Expr<P>, id: VariableId) {
-  claim if only_gives_value(expr) {
-    not binds(expr, id, only_empty: false) and step_count(expr) == 0
-  }
 }
 
 proof fn keeps_steps<P: Owned>(
@@ -85,7 +76,6 @@ proof fn keeps_steps<P: Owned>(
       keeps_steps(argument, originals[i], has_fields, reads)
     }
   } else if after is :call(call) and before is :call(original) {
-    is_bare(original.record, 0)
     if new_callee(original, has_fields) is none {
       keeps_steps(call.record, original.record, has_fields, reads)
     }

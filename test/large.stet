@@ -190,7 +190,7 @@ fn try_lean_shapes() {
   check(emptied.functions[100_000].body is some(:primitive(_, _)))
 
   chosen = timed(true, "a callee of nested branches", chosen_callee(max_nesting - 3))
-  check(chosen.main is :block([], :call(only)) and only.record == :record(0, []))
+  check(chosen.main is :block([:bind(_, _)], :call(only)) and only.record is :branch(_, _, _))
 }
 
 fn main() {

@@ -161,10 +161,10 @@ fn given_f(body: Str) -> Text {
 }
 
 test given_f {
-  // A callee that only gives a value is replaced.
+  // A variable is replaced.
   "(f)"                                 => "#1(#1[]) gives 7"
-  "((if c f (if f f f)))"               => "#1(#1[]) gives 7"
-  // One that runs a primitive or a call still does.
+  // A callee that tests a condition, or runs a primitive or a call, still does.
+  "((if c f (if f f f)))"               => "#1((if c.1 then f.0 else (if f.0 then f.0 else f.0))) gives 7"
   "((if (print c) f f))"                => "#1((if print(c.1) then f.0 else f.0)) gives 7"
   "((if (c) f f))"                      => "#1((if nowhere?(c.1) then f.0 else f.0)) gives bad_call"
   "(((fn () f)))"                       => "#2(#1(#1[f.0])) gives 7"
@@ -180,7 +180,8 @@ test given_f {
   // A callee that stays reads its helper, and so does a statement. One that's replaced doesn't.
   "(do (let h (fn () 1)) (h 2))"        => `{ let h.2 = h#1[]; nowhere?(h.2, 2) } gives bad_call`
   "(do (let h (fn () 1)) h 2)"          => `{ let h.2 = h#1[]; h.2; 2 } gives 2`
-  "(do (let h (fn () 1)) ((if h f f)))" => `{ #2(#2[]) } gives 7`
+  "(do (let h (fn () 1)) ((if h f f)))" => `{ let h.2 = h#1[]; #2((if h.2 then f.0 else f.0)) } gives 7`
+  "(do (let h (fn () 1)) (h))"          => `{ h#1(h#1[]) } gives 1`
 }
 
 test "any other binding stays, read or not" {

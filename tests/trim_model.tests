@@ -61,8 +61,8 @@ fn empty_call(expr: Expr<Op>, program: Program<Op>) -> (Call<Op>, Expr<Op>)? {
 
 fn with_new_callee(expr: Expr<Op>, program: Program<Op>) -> Expr<Op> {
   (call, record) = empty_call(expr, program) else return expr
-  has_work = parts(call.record).any(part => part is :primitive(_, _) | :call(_) | :block(_, _))
-  if call.needs_check or has_work { expr } else { :call(Call { ..call, record }) }
+  gives_way = call.record is :variable(_) | :record(_, _)
+  if gives_way and not call.needs_check { :call(Call { ..call, record }) } else { expr }
 }
 
 // The helpers are those that the resolver found, and not those that look like one in the code.
@@ -205,7 +205,7 @@ test "the generated programs call functions with no fields through each kind of 
   }
 
   for kind in [
-    "replaced variable", "replaced branch", "kept branch", "kept call", "kept block",
+    "replaced variable", "kept branch", "kept call", "kept block",
     "checked variable", "checked branch",
   ] {
     expect (kind, (counts.get(kind) else 0) >= 5) == (kind, true)
