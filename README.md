@@ -64,7 +64,7 @@ main = {
 
 `rewrite` fails with `source.Invalid` for an unbound variable, a name that's declared twice at once, a route from an argument that isn't there, or nesting more than 4,096 deep. A block is one level, however long it is.
 
-That depth fits a native program's stack, with primitives of up to 2 KB. With less stack, `rewrite` panics before it gets there, so limit the depth yourself. In the worst shape, about 500 levels fit in Wasm, and 1,000 in JavaScript or on a host's thread of 1 MiB.
+That depth fits a native program's stack, with primitives of up to 2 KB, in a development build or an optimized one. With less stack, `rewrite` panics before it gets there, so limit the depth yourself. In the worst shape, with small primitives, about 500 levels fit in Wasm, and 1,000 in JavaScript or on a host's thread of 1 MiB.
 
 ## A target with no heap
 ### The layout
@@ -184,7 +184,7 @@ With lean records, these are proved too:
   2. A binding of an empty record is dropped just when its code no longer reads it. The proof doesn't count a record's fields as reads, and that no field needs a dropped binding is only tested.
   3. The block in which a function made its helpers is dropped if it's left empty.
 
-The proofs need each variable to be bound to one thing, and each call to have its own number. Both are checked on every call of `rewrite`, which would panic otherwise. The proofs don't look at what a primitive is, and were run with Int and with the primitives of the demo and of test/large.stet.
+The proofs need each variable to be bound to one thing, and each call to have its own number. Both are checked on every call of `rewrite`, which would panic otherwise. The proofs don't look at what a primitive is, and were run with Int and with the primitives of the demo and of the scripts in test/.
 
 ### Only tested
 These are tried on examples and on generated programs:
@@ -198,4 +198,4 @@ These are tried on examples and on generated programs:
 - Each dispatcher is called, and no two have the same cases.
 - The analysis keeps no more values for an expression that's repeated, or for the parts of a choice.
 
-The limit on nesting, and the listing, are tested on examples alone. It isn't proved that the passes end or never panic.
+The limit on nesting is tested in each place where an expression can nest, in both builds. The listing is tested on examples alone. It isn't proved that the passes end or never panic.

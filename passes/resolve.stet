@@ -5,6 +5,7 @@
 // one begins by making new records for those that it mentions, and captures what those need.
 //
 // For lean records it only lists what each literal mentions, and leaves the rest to lean.stet.
+import hint
 import ../source { Invalid, Problem, max_nesting }
 import ../target { Origin, Tag, VariableId }
 
@@ -78,8 +79,12 @@ type Resolver<P: Owned> {
   open: List<Uses> = [],
 }
 
-// allow(deep-input): programs in continuation-passing style are deep. A native stack was measured
-// to hold five times this many levels, and test/large.stet tries each kind of nesting.
+// A tree's node is as large as a primitive, and each one that this recursion handles takes stack at
+// every level. Nested groups go through the most functions, so any work that they can do without is
+// kept out of those, in functions that aren't inlined.
+//
+// allow(deep-input): programs in continuation-passing style are deep, and test/deep.stet tries each
+// kind of nesting at the limit.
 fn Resolver.expression<P: Owned + Copy>(edit self, expr: source.Expr<P>) -> Expr<P> {
   max_depth max_nesting
 
@@ -88,10 +93,19 @@ fn Resolver.expression<P: Owned + Copy>(edit self, expr: source.Expr<P>) -> Expr
     :primitive(primitive, arguments) => :primitive(primitive, @expressions(arguments))
     :function(literal) => :function(@function(literal, group: none).tag)
     :call(callee, arguments) => :call(@new_site(), @expression(callee), @expressions(arguments))
-    :branch(condition, yes, no) =>
-      :branch(@expression(condition), @expression(yes), @expression(no))
+    :branch(condition, yes, no) => @branch(condition, yes, no)
     :block(statements, last) => @block(statements, last)
   }
+}
+
+fn Resolver.branch<P: Owned + Copy>(
+  edit self,
+  condition: source.Expr<P>,
+  yes: source.Expr<P>,
+  no: source.Expr<P>,
+) -> Expr<P> {
+  hint.no_inline()
+  :branch(@expression(condition), @expression(yes), @expression(no))
 }
 
 fn Resolver.expressions<P: Owned + Copy>(edit self, exprs: [source.Expr<P>]) -> List<Expr<P>> {
@@ -130,23 +144,35 @@ fn Resolver.function<P: Owned + Copy>(
   literal: source.Function<P>,
   group: VariableId?,
 ) -> Uses {
+  @open_function(literal.label, group)
+  parameters = @declare_all(literal.parameters)
+  @close_function(parameters, @expression(literal.body))
+}
+
+fn Resolver.open_function(edit self, label: Str, group: VariableId?) {
+  hint.no_inline()
   tag = @functions.size
-  origin = Origin { label: literal.label, name: none, parent: @open.last()?.tag }
+  origin = Origin { label, name: none, parent: @open.last()?.tag }
   @functions.push(Function { origin })
   @open.push(Uses { tag, group })
-  parameters = @declare_all(literal.parameters)
-  body = @expression(literal.body)
+}
+
+fn Resolver.close_function(
+  edit self,
+  take parameters: List<VariableId>,
+  take body: Expr<P>,
+) -> Uses {
+  hint.no_inline()
   for parameter in parameters { @hide(parameter) }
   found = @open.pop() else panic("this literal is still open")
 
-  edit function = @functions[tag]
+  edit function = @functions[found.tag]
   function.captures = found.captures.keys().sorted()
   function.parameters = parameters
   function.body = body
   found
 }
 
-// Turns a recursive group into plain bindings, none of which needs another.
 fn Resolver.group<P: Owned + Copy>(
   edit self,
   members: [(Text, source.Function<P>)],
@@ -156,7 +182,16 @@ fn Resolver.group<P: Owned + Copy>(
     @bindings[variable].group = first
   }
 
-  var found = members.map(((_, literal)) => @function(literal, group: first))
+  @close_group(members.map(((_, literal)) => @function(literal, group: first)), first)
+}
+
+// Turns a recursive group into plain bindings, none of which needs another.
+fn Resolver.close_group(
+  edit self,
+  take found: List<Uses>,
+  first: VariableId,
+) -> List<Statement<P>> {
+  hint.no_inline()
   share_captures(edit found, first)
 
   for i, member in found {
