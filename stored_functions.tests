@@ -220,3 +220,23 @@ test "the generated programs have dispatchers, and end in every way" {
   expect endings["number"] >= 100 and with_dispatchers >= 80
   expect ["bad_call", "bad_primitive", "out_of_calls"].all(each => endings.has(each))
 }
+
+test "members of a group that all call each other hold every variable, or none if they're lean" {
+  is_lean = each(false, true)
+  ids = List.filled_by(20, i => Size(i))
+  bindings = ids.map(i => "(let y{i} 0)").join(" ")
+  members = ids.map(i => "(f{i} (x) (+ {ids.map(j => "(f{j} y{i})").join(" ")}))").join(" ")
+  program = rewrite(lisp.parse("(do {bindings} (rec {members}) (f0 0))"), lisp.routes, is_lean)
+  expect program.functions.size == 20
+  expect program.globals == if is_lean { ids } else { [] }
+  for function in program.functions {
+    expect function.captures == if is_lean { [] } else { ids }
+    body = function.body else panic("every member is called")
+    :primitive(_, calls) = (if body is :block(_, last) { last } else { body })
+      else panic("a member's body is a primitive")
+    expect calls.size == 20
+    for tag, each_call in calls {
+      expect each_call is :call(call) and call.target == :direct(tag) and not call.needs_check
+    }
+  }
+}

@@ -64,6 +64,19 @@ fn wide_ring(count: Size) -> Expr<Op> {
   :block(statements, call("f0", constant()))
 }
 
+// Each function passes a variable of its own to all those that it calls.
+fn wide_group(count: Size, calls: fn(Size, Size) -> Bool) -> Expr<Op> {
+  indexes = List.filled_by(count, i => i)
+  var statements = indexes.map(i => Statement<Op>.bind("y{i}", constant()))
+  members = indexes.map(i => {
+    arguments = indexes.filter(j => calls(i, j)).map(j => call("f{j}", :variable("y{i}")))
+    ("f{i}", function(:primitive(:constant, arguments)))
+  })
+
+  statements.push(:recursive(members))
+  :block(statements, call("f0", constant()))
+}
+
 // Each helper uses a different variable of the same name, and one literal mentions them all.
 fn namesakes(count: Size) -> Expr<Op> {
   var statements = List<Statement<Op>>()
@@ -193,8 +206,35 @@ fn try_lean_shapes() {
   check(chosen.main is :block([:bind(_, _)], :call(only)) and only.record is :branch(_, _, _))
 }
 
+fn time_of(program: Expr<Op>, is_lean: Bool) -> Duration {
+  start = Clock.monotonic()
+  rewritten = stored_functions.rewrite(program, routes, lean_records: is_lean)
+  elapsed = Clock.monotonic() - start
+  check(rewritten.functions.any(each => not each.captures.is_empty()))
+  elapsed
+}
+
+// Inside a literal, a group's lean records are as large as its ordinary ones, so those should take
+// about as long. The two take turns, and the best times are compared, as the machine may be busy.
+fn compare_times(name: Str, group: Expr<Op>) {
+  inner = in_literal(group)
+  var ordinary = time_of(group, is_lean: false), lean = time_of(inner, is_lean: true)
+  for _ in 1..5 {
+    ordinary = min(ordinary, time_of(group, is_lean: false))
+    lean = min(lean, time_of(inner, is_lean: true))
+  }
+
+  Console.print("{name}: {ordinary}, and lean in a literal {lean}")
+  check(ordinary < lean * 8 / 5)
+}
+
+fn try_groups() {
+  compare_times("300 that all call each other", wide_group(300, (_, _) => true))
+}
+
 fn main() {
   try_shapes(is_lean: false)
   try_shapes(is_lean: true)
   try_lean_shapes()
+  try_groups()
 }
