@@ -230,6 +230,13 @@ fn compare_times(name: Str, group: Expr<Op>) {
 
 fn try_groups() {
   compare_times("300 that all call each other", wide_group(300, (_, _) => true))
+  compare_times("400 that call all the later ones", wide_group(400, (i, j) => i < j))
+  compare_times("400 that call all the earlier ones", wide_group(400, (i, j) => i > j))
+  compare_times(
+    "1,000 that each call 50",
+    wide_group(1_000, (i, j) => (j - i).floor_mod(1_000) < 50),
+  )
+  compare_times("1,000 in a ring", wide_group(1_000, (i, j) => j == (i + 1) % 1_000))
 }
 
 fn main() {
