@@ -151,8 +151,11 @@ A chain, a recursive group, a switch or a store of 100,000 functions takes under
 |-|-|-|
 | Many functions reach many variables, or many different choices | their product | 4,000 handlers that each call what's in their store, or else their own parameter: 12 s and 2.7 GB |
 | Primitives that return an argument are nested, and each adds a function | the square of the depth | 4,000 deep: 0.5 s and 500 MB |
-| A recursive group's members all reach each other, and each uses its own outer variable | its square, since every record has all those variables | 4,000 members: 2 s and 1.4 GB. With lean records it's 0.01 s if those variables are globals, and otherwise 2 s and 1.8 GB |
+| A recursive group's members all reach each other, and each mentions a few of them and its own outer variable | its square, since every record has all those variables | 4,000 members that each call one: 0.8 s and 1.4 GB, or 2 s and 1.8 GB with lean records |
+| The same, but each member mentions all the others | its cube, since each makes all those records, and the code lists their fields | 500 members take 0.7 s and 1.2 GB, and 1,000 take about 6 s and 9 GB, with lean records or without |
 | Every function reaches every other's parameter, and is called there | the cube, which is the worst case | 300 functions take 0.3 s, and 1,000 take 20 s |
+
+In general, such a group costs its variables times its members' mentions of each other, with lean records or without. Lean records only avoid that where the variables are declared outside every literal, and so are globals. The cost then follows the program's size: 0.02 s for those 4,000 members, and 0.6 s and 700 MB for the 1,000, which have a million calls.
 
 Lean records make these shapes slow, where the variables are declared inside a literal and so can't be globals:
 

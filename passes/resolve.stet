@@ -186,18 +186,13 @@ fn Resolver.group<P: Owned + Copy>(
 }
 
 // Turns a recursive group into plain bindings, none of which needs another.
-fn Resolver.close_group(
-  edit self,
-  take found: List<Uses>,
-  first: VariableId,
-) -> List<Statement<P>> {
+fn Resolver.close_group(edit self, found: [Uses], first: VariableId) -> List<Statement<P>> {
   hint.no_inline()
-  share_captures(edit found, first)
-
-  for i, member in found {
+  for i, captures in take shared_captures(found, first) {
+    member = found[i]
     @name_helper(first + i, member.tag)
     edit function = @functions[member.tag]
-    function.captures = member.captures.keys().sorted()
+    function.captures = captures
     if member.siblings.is_empty() { continue }
     body = function.body.take() else panic("the group's bodies have been resolved")
     function.body =
@@ -207,19 +202,37 @@ fn Resolver.close_group(
   List.filled_by(found.size, i => :bind(first + i, :function(found[i].tag)))
 }
 
-// Has each member of a group capture all that its siblings do, and so on through theirs.
-fn share_captures(edit members: [Uses], first: VariableId) {
-  var users = List.filled(members.size, List<Size>()), pending = List<(Size, VariableId)>()
+// What each member of a group captures, which is all that its siblings do, and so on through
+// theirs.
+//
+// It takes a step for each field of each sibling that's mentioned, so a step has to be cheap. The
+// variables are taken in order, and so a list already has the current one only if it ends with it.
+fn shared_captures(members: [Uses], first: VariableId) -> List<List<VariableId>> {
+  var users = List.filled(members.size, List<Size>()), uses = List<(VariableId, Size)>()
   for i, member in members {
     for sibling in member.siblings { users[sibling - first].push(i) }
-    for variable in member.captures { pending.push((i, variable)) }
+    for variable in member.captures { uses.push((variable, i)) }
   }
 
-  while pending.pop() is some((member, variable)) {
-    for user in users[member] {
-      if members[user].captures.add(variable) { pending.push((user, variable)) }
+  uses.sort_by_int(((variable, _)) => variable)
+  var captures = List.filled(members.size, List<VariableId>()), pending = List<Size>()
+  for (variable, member) in uses {
+    if add_last(edit captures[member], variable) { pending.push(member) }
+    while pending.pop() is some(sibling) {
+      for user in users[sibling] {
+        if add_last(edit captures[user], variable) { pending.push(user) }
+      }
     }
   }
+
+  captures
+}
+
+// Returns false if it's already there.
+fn add_last(edit captures: List<VariableId>, variable: VariableId) -> Bool {
+  if captures.last() == variable { return false }
+  captures.push(variable)
+  true
 }
 
 fn Resolver.name_helper(edit self, variable: VariableId, tag: Tag) {
