@@ -137,10 +137,12 @@ If a primitive can keep a function or hand one back, give it routes. A *store* i
 | `trace(x)`, which returns x | `Route { from: :argument(0), to: :returned }` |
 
 [demo/main.stet](demo/main.stet) does this for a list of click handlers. The package has to trust you on two things:
-- **The routes are complete.** If one is missing, the variants may be wrong, and a call that would have worked may fail.
+- **The routes are complete.** The package can't tell if one is missing. A function may then get no body, be left out of a call's targets, or turn up in a place of another variant or of none. A call that would have worked then fails its check, or without that check runs the wrong function.
 - **No primitive calls a function, compares it or looks inside it,** since it will get a record. Write `map` and the like in the tree. The same goes for whatever receives the program's result.
 
-A call has `needs_check` if plain data or a function with another number of parameters may reach it. It then has to test the tag, and fail as the original would have. If your own type checker rules that out, you can leave the test out.
+A call has `needs_check` if plain data or a function with another number of parameters may reach it. It then has to test the tag, and fail as the original would have.
+
+**You can leave a check out only if the routes are complete,** and your own type checker rules out such a call. Take `push(f); push2(g); first()()`, where `push2` lacks its route. The call goes directly to `f`, and `g` has no body. If `first` hands back `g`'s record, the check fails, and a backend with no check runs `f` on `g`'s record, though the program is well typed. Even a check only helps if it can tell the tags of different variants apart.
 
 ## Precision and speed
 The analysis is 0-CFA, and skips functions that are never called. It has one answer for each parameter, so if `map` is given two functions anywhere, the call inside it has a dispatcher with both.
@@ -197,6 +199,7 @@ These are tried on examples and on generated programs:
 - **That lean records change nothing else,** such as the calls' targets, the variants' tags and what's refused.
 - **Which fields are boxed.** They're just those that a plain search of the variants finds.
 - **That the flow graph has no spare edges or places.** The calls' targets, the variants, and the variant of each place in code that's called are exactly those that a plain, separate 0-CFA finds.
+- **That a missing route only makes a check fail,** in an interpreter whose places can hold any record. Until then, the run is the same as your program's.
 - **Which programs are refused.** It's just those in which a plain reading finds a mistake, and the reason given is one of them.
 - Each dispatcher is called, and no two have the same cases.
 - The analysis keeps no more values for an expression that's repeated, or for the parts of a choice.

@@ -21,7 +21,8 @@ import ./source { Invalid, Route }
 import ./target
 
 // Rewrites a whole program. `routes` is given each primitive and its number of arguments, and says
-// where that primitive may pass a function on to.
+// where that primitive may pass a function on to. If one is missing, a call may get the wrong
+// targets, which only its check will notice.
 //
 // A primitive will get a record wherever it used to get a function. So it mustn't call one, compare
 // it or look inside it, and nor can whoever gets the program's result.

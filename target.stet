@@ -55,7 +55,8 @@ pub type Statement<P: Owned> = bind(VariableId, Expr<P>) | run(Expr<P>)
 pub data Call<P: Owned> {
   target: Target,
   // Whether the record may turn out to be plain data, or to have a tag that isn't the target's. The
-  // call then has to fail, after its arguments have been evaluated, as the source's call would.
+  // call then has to fail, after its arguments have been evaluated, as the source's call would. If
+  // a route is missing, this check is all that keeps the target from running on another's record.
   needs_check: Bool,
   record: Expr<P>,
   arguments: List<Expr<P>>,

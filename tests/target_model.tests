@@ -10,12 +10,14 @@ type Frame = Map<VariableId, Value<Record>>
 
 type Interpreter {
   program: read Program<Op>,
+  checks_variants: Bool,
   machine: Machine<Record> = Machine {},
   globals: Frame = Map(),
 }
 
-pub fn run(program: Program<Op>) -> Run {
-  var interpreter = Interpreter { program }, frame = Frame()
+// The variants are only promised if the routes were complete.
+pub fn run(program: Program<Op>, checks_variants: Bool = true) -> Run {
+  var interpreter = Interpreter { program, checks_variants }, frame = Frame()
   value = interpreter.evaluate(program.main, edit frame) catch e {
     return Run { steps: interpreter.machine.steps, ending: "{e}" }
   }
@@ -97,6 +99,7 @@ fn Interpreter.bind(edit self, edit frame: Frame, variable: VariableId, value: V
 }
 
 fn Interpreter.check_variant(self, value: Value<Record>, variant: VariantId?) {
+  if not @checks_variants { return }
   :function(record) = value else return
   id = variant else panic("a record is in a place that has no variant")
   case = @program.variants[id].cases.first_where(each => each.tag == record.tag)
