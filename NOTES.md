@@ -17,6 +17,7 @@
 8. Lean records don't change the tags, the origins, the tags in each variant, calls' targets and checks, the dispatchers, which functions have bodies, or what's refused.
 9. If I declare the variants in the given order, with pointers for just the boxed fields, each has a finite size and needs only earlier ones by value.
 10. With lean records, no helper with an empty record is bound where nothing reads it, and whatever is read is still bound. Without them, no callee is replaced and no binding is left out.
+11. A dispatcher is only passed a record where all its cases take that record's variant, and those of its cases that return records all return one variant.
 
 ## Other rules
 - A function that no call can reach keeps its tag, its case and its origin, and has no body. Mistakes inside it are still refused. Its variables and its result may have variants, though they never hold anything.

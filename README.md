@@ -55,7 +55,7 @@ main = {
 | Field | What it has |
 |-|-|
 | `main`, `functions` | The rewritten code. Each function takes its record and its arguments. |
-| `dispatchers` | The tags that each one chooses among. Emit each as a switch on the record's tag. |
+| `dispatchers` | The tags that each one chooses among. Emit each as a switch on the record's tag, typed as below. |
 | `variants` | The new types, with a case for each tag and a field for each capture. |
 | `boxed`, `order` | Which fields need a pointer, and an order in which to declare the variants. |
 | `globals` | With lean records, the variables that function bodies read directly. |
@@ -65,6 +65,13 @@ main = {
 `rewrite` fails with `source.Invalid` for an unbound variable, a name that's declared twice at once, a route from an argument that isn't there, or nesting more than 4,096 deep. A block is one level, however long it is.
 
 That depth fits a native program's stack, with primitives of up to 2 KB, in a development build or an optimized one. With less stack, `rewrite` panics before it gets there, so limit the depth yourself. In the worst shape, with small primitives, about 500 levels fit in Wasm, and 1,000 in JavaScript or on a host's thread of 1 MiB.
+
+## Typing a dispatcher
+**A dispatcher's cases may have different signatures, so don't take its types from one of them.** Any place with a variant may hold plain data too, so a variant's type needs room for that.
+- **A parameter** takes a variant if all the cases have that one for it. Otherwise it's only passed plain data, which each case converts to its own parameter's type.
+- **The result** has the variant of the cases that return records, which is the same for them all. What any other case returns is plain data, to be converted to that variant. If no case has `returns`, the result is plain data.
+
+In `let f = fn(x) 0; let g = fn(y) 0; f(fn() 1); g(fn() 2); (if 1 then f else g)(0)`, `x` is a V1 and `y` is a V2, so the dispatcher of `f` and `g` takes plain data. If the last argument is `fn() 3` instead, `x` and `y` are both V1, and so is the dispatcher's parameter.
 
 ## A target with no heap
 ### The layout
@@ -201,6 +208,7 @@ These are tried on examples and on generated programs:
 - **That the flow graph has no spare edges or places.** The calls' targets, the variants, and the variant of each place in code that's called are exactly those that a plain, separate 0-CFA finds.
 - **That a missing route only makes a check fail,** in an interpreter whose places can hold any record. Until then, the run is the same as your program's.
 - **Which programs are refused.** It's just those in which a plain reading finds a mistake, and the reason given is one of them.
+- **That a dispatcher can be typed as above.**
 - Each dispatcher is called, and no two have the same cases.
 - The analysis keeps no more values for an expression that's repeated, or for the parts of a choice.
 

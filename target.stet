@@ -106,6 +106,9 @@ pub type Target =
   | nowhere
 
 // Calls the function that has the record's tag. Calls with the same targets share a dispatcher.
+//
+// Its cases may have different variants for a parameter, and it's then only passed plain data
+// there. Those that return records all return one variant.
 pub data Dispatcher {
   // At least two, in rising order. They're all in one variant, and take as many arguments as each
   // other.

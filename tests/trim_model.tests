@@ -17,7 +17,7 @@ fn value(statement: Statement<Op>) -> Expr<Op> {
 }
 
 // An expression, and all those inside it.
-fn parts(expr: Expr<Op>) -> List<Expr<Op>> {
+pub fn parts(expr: Expr<Op>) -> List<Expr<Op>> {
   children: List<Expr<Op>> = match expr {
     :variable(_) => []
     :record(_, fields) => fields.map(id => Expr<Op>.variable(id))
@@ -172,7 +172,7 @@ test "a program that's full of calls runs the same primitives and ends the same 
   }
 }
 
-fn bodies(program: Program<Op>) -> List<Expr<Op>> {
+pub fn bodies(program: Program<Op>) -> List<Expr<Op>> {
   [program.main] + program.functions.filter_map(function => function.body)
 }
 
