@@ -184,6 +184,7 @@ The proofs don't cover the first pass, which *resolves* your program. That pass 
 - **The analysis misses nothing.** In main and in each function that's called, it follows every value through variables, branches, arguments, results and the routes that you give. [passes/found.stet](passes/found.stet) states those rules.
 - **A call covers just the functions that were found to reach it** and take its number of arguments. It's direct if there's one, and has a dispatcher only if there are more. It has a check just when something else was found to reach it.
 - **A call can enter any of its targets.** They all have bodies, take its arguments, and are in one variant.
+- **A call's targets agree on its records.** If an argument has a variant, going by the result's tables and your routes, every target has that variant for the parameter. The targets that return records all return one variant.
 - **Each tag has one case, in one variant.** Each variable, store and result has the variant of the tags that were found to reach it, or none if none were.
 - **The variants can be declared in the order given.** Each comes once, after the variants of its unboxed fields, so its size is finite. It's the lowest that could come next. That no more fields are boxed than should be is only tested.
 - **Dispatchers, variants and the set of bodies are as small as the flow graph allows.** That graph is the analysis's map of where values can move in your program. That it has nothing spare in it is only tested.
@@ -208,7 +209,6 @@ These are tried on examples and on generated programs:
 - **That the flow graph has no spare edges or places.** The calls' targets, the variants, and the variant of each place in code that's called are exactly those that a plain, separate 0-CFA finds.
 - **That a missing route only makes a check fail,** in an interpreter whose places can hold any record. Until then, the run is the same as your program's.
 - **Which programs are refused.** It's just those in which a plain reading finds a mistake, and the reason given is one of them.
-- **That a dispatcher can be typed as above.**
 - Each dispatcher is called, and no two have the same cases.
 - The analysis keeps no more values for an expression that's repeated, or for the parts of a choice.
 

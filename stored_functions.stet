@@ -15,6 +15,7 @@ import ./passes/lean
 import ./passes/plan
 import ./passes/promises
 import ./passes/resolve
+import ./passes/signatures
 import ./passes/trace
 import ./passes/trim
 import ./source { Invalid, Route }
@@ -41,6 +42,9 @@ pub fn rewrite<P: Owned + Copy>(
 
   // No record or call names a function that it doesn't fit.
   claim if succeeds { consistency.is_consistent(result) }
+
+  // A dispatcher is only passed a record that all its cases take, and they return one variant.
+  claim if succeeds { signatures.calls_agree(result, routes) }
 
   // The variants can be declared in the order given, with pointers for just the boxed fields.
   claim if succeeds { consistency.can_declare(result) }
@@ -88,10 +92,12 @@ pub fn rewrite<P: Owned + Copy>(
   var rewritten = emit.emit(resolved, found, plans, groups, lean_records)
   proof consistency.follows_from_promises(rewritten, resolved, found, routes)
   proof consistency.follows_from_layout(rewritten, lean_records)
+  proof signatures.follows_from_promises(rewritten, resolved, found, routes)
   if lean_records {
     spec untrimmed = rewritten
     trim.trim(edit rewritten, resolved)
     proof consistency.survives_trimming(rewritten, untrimmed, resolved)
+    proof signatures.survives_trimming(rewritten, untrimmed, resolved, routes)
   }
 
   rewritten

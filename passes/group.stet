@@ -114,7 +114,9 @@ spec fn is_held(groups: Groups, values: [Set<Value>], node: Node) -> Bool {
       if flow.holds(values, node, :function(tag)) { groups.held[node] == variant }
     })
     and if groups.held[node] is not none {
-      any tag: Tag { flow.holds(values, node, :function(tag)) }
+      any tag: Tag {
+        tag < groups.variants.size and flow.holds(values, node, :function(tag))
+      }
     }
 }
 

@@ -192,7 +192,7 @@ pub spec fn is_typed(held: VariantId?, node: Node, variants: [VariantId], found:
     if found.in_node(node, :function(tag)) { held == variant }
   })
     and if held is not none {
-      any tag: Tag { found.in_node(node, :function(tag)) }
+      any tag: Tag { tag < variants.size and found.in_node(node, :function(tag)) }
     }
 }
 

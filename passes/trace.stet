@@ -57,12 +57,13 @@ pub fn trace<P: Owned>(program: resolve.Program<P>, routes: fn(P, Size) -> List<
   tracer.traced
 }
 
-// Whether each node that the result will give a variant to is a place, and so is each callee.
+// Whether each node that the result will give a variant to is a place, and so is each callee and
+// each call's output.
 pub spec fn Traced.lists_places(self) -> Bool {
   @lists_outputs()
     and (every _, node in @variables { @places.has(node) })
     and (every _, node in @stores { @places.has(node) })
-    and every node, _ in @graph.calls { @places.has(node) }
+    and every node, call in @graph.calls { @places.has(node) and @places.has(call.output) }
 }
 
 spec fn Traced.lists_outputs(self) -> Bool {
