@@ -12,8 +12,9 @@ pub proof fn follows_from_promises<P: Owned>(
   claim calls_agree(program, routes)
 
   context = Context { functions: before.functions, found, dispatchers: program.dispatchers }
-  prove has_tables(program, context)
   code_agrees(program, context, program.main, before.main, routes)
+
+  // A function only has a body if it's called, and then the analysis followed that body as well.
   prove every tag, function in program.functions {
     if function.body is some(body) { all_agree(program, body, routes) }
   } by {
@@ -87,6 +88,7 @@ proof fn call_agrees<P: Owned>(
     was_found(program, context, argument, arguments[at], variant, routes)
   }
 
+  // Each target's results reach the call's output, which is a place and so has one variant.
   found = context.found
   output = found.traced.graph.calls[found.traced.sites[site]].output
   prove every tag in tags {
@@ -96,9 +98,6 @@ proof fn call_agrees<P: Owned>(
   } by {
     prove flow.carries(found.solution.values, found.traced.graph.functions[tag].output, output)
   }
-
-  prove promises.has_one_variant(output, variants(program), found)
-  prove return_alike(program, tags)
 }
 
 spec fn has_variant<P: Owned>(

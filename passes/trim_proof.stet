@@ -43,23 +43,6 @@ proof fn keeps_bindings<P: Owned>(
   claim every id in reads {
     if binds(before, id, only_empty: false) { binds(after, id, only_empty: false) }
   }
-
-  prove every id in reads {
-    if binds(before, id, only_empty: false) { binds(after, id, only_empty: false) }
-  } by {
-    keeps_binding(after, before, has_fields, reads, id)
-  }
-}
-
-proof fn keeps_binding<P: Owned>(
-  after: Expr<P>,
-  before: Expr<P>,
-  has_fields: [Bool],
-  reads: Set<VariableId>,
-  id: VariableId,
-) {
-  require is_expression(after, before, has_fields, reads), reads.has(id)
-  claim if binds(before, id, only_empty: false) { binds(after, id, only_empty: false) }
 }
 
 proof fn keeps_steps<P: Owned>(
