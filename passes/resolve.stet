@@ -5,7 +5,6 @@
 // one begins by making new records for those that it mentions, and captures what those need.
 //
 // For lean records it only lists what each literal mentions, and leaves the rest to lean.stet.
-import hint
 import ../source { Invalid, Problem, max_nesting }
 import ../target { Origin, Tag, VariableId }
 
@@ -81,7 +80,7 @@ type Resolver<P: Owned> {
 
 // A tree's node is as large as a primitive, and each one that this recursion handles takes stack at
 // every level. Nested groups go through the most functions, so any work that they can do without is
-// kept out of those, in functions that aren't inlined.
+// kept in functions of its own.
 //
 // allow(deep-input): programs in continuation-passing style are deep, and test/deep.stet tries each
 // kind of nesting at the limit.
@@ -104,7 +103,6 @@ fn Resolver.branch<P: Owned + Copy>(
   yes: source.Expr<P>,
   no: source.Expr<P>,
 ) -> Expr<P> {
-  hint.no_inline()
   :branch(@expression(condition), @expression(yes), @expression(no))
 }
 
@@ -150,7 +148,6 @@ fn Resolver.function<P: Owned + Copy>(
 }
 
 fn Resolver.open_function(edit self, label: Str, group: VariableId?) {
-  hint.no_inline()
   tag = @functions.size
   origin = Origin { label, name: none, parent: @open.last()?.tag }
   @functions.push(Function { origin })
@@ -162,7 +159,6 @@ fn Resolver.close_function(
   take parameters: List<VariableId>,
   take body: Expr<P>,
 ) -> Uses {
-  hint.no_inline()
   for parameter in parameters { @hide(parameter) }
   found = @open.pop() else panic("this literal is still open")
 
@@ -187,7 +183,6 @@ fn Resolver.group<P: Owned + Copy>(
 
 // Turns a recursive group into plain bindings, none of which needs another.
 fn Resolver.close_group(edit self, found: [Uses], first: VariableId) -> List<Statement<P>> {
-  hint.no_inline()
   for i, captures in take shared_captures(found, first) {
     member = found[i]
     @name_helper(first + i, member.tag)
