@@ -1,5 +1,5 @@
 import ./stored_functions
-import ./tests/lisp
+import ./tests/support/lisp
 
 test "a listing shows the variants, the dispatchers and each kind of expression" {
   program = lisp.parse("""

@@ -1,14 +1,14 @@
 import ./tests/generate
-import ./tests/lisp { Op }
-import ./tests/source_model
-import ./tests/target_model
+import ./tests/support/lisp { Op }
+import ./tests/support/source_interpreter
+import ./tests/support/target_interpreter
 
 fn rewritten(text: Str) -> target.Program<Op> { rewrite(lisp.parse(text), lisp.routes) }
 
 // How the program ends, if rewriting it changes nothing that can be seen.
 fn ending(text: Str) -> Text {
-  run = target_model.run(rewritten(text))
-  if run == source_model.run(lisp.parse(text)) { run.ending } else { "the runs differ" }
+  run = target_interpreter.run(rewritten(text))
+  if run == source_interpreter.run(lisp.parse(text)) { run.ending } else { "the runs differ" }
 }
 
 test "a literal becomes a record of what it captures, and its call becomes direct" {
@@ -95,7 +95,7 @@ test "a primitive can both keep a function and return one" {
 test "a direct call still evaluates its callee, and before its arguments" {
   program = rewritten("((do 1 (fn (a b) 4)) 2 3)")
   expect program.main is :call(call) and call.target == :direct(0)
-  expect target_model.run(program).steps
+  expect target_interpreter.run(program).steps
     == ["number(1) ", "number(2) ", "number(3) ", "call 1:12", "number(4) "]
 }
 
@@ -114,13 +114,13 @@ test "a function that's never called keeps its tag and loses its body" {
 
 test "a route that was left out makes a call fail, and never runs the wrong function" {
   program = lisp.parse("((if 0 (fn () 1) (select 1 (fn () 2) 0)))")
-  expect target_model.run(rewrite(program, (_, _) => [])).ending == "bad_call"
+  expect target_interpreter.run(rewrite(program, (_, _) => [])).ending == "bad_call"
 }
 
 test "any program runs the same primitives in the same order, and ends the same way" (seed: u64) {
   for offset in 0..5 {
     program = generate.program(seed +% u64(offset))
-    expect target_model.run(rewrite(program, lisp.routes)) == source_model.run(program)
+    expect target_interpreter.run(rewrite(program, lisp.routes)) == source_interpreter.run(program)
   }
 }
 
@@ -212,7 +212,7 @@ test "the generated programs have dispatchers, and end in every way" {
   var endings = Map<Text, Int>(), with_dispatchers = 0
   for seed in 0..200 {
     program = rewrite(generate.program(u64(seed)), lisp.routes)
-    run = target_model.run(program)
+    run = target_interpreter.run(program)
     endings.increment(if run.ending.to_int() is none { run.ending } else { "number" })
     with_dispatchers += Int(not program.dispatchers.is_empty())
   }

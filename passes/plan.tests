@@ -1,6 +1,6 @@
 import ./resolve
 import ./trace
-import ../tests/lisp
+import ../tests/support/lisp
 
 // Each call's target, with a question mark if it needs a check, and then each dispatcher's cases.
 fn planned(text: Str) -> Text {

@@ -1,4 +1,4 @@
-import ../tests/lisp { Op, parse }
+import ../tests/support/lisp { Op, parse }
 
 // The names that each literal captures, in the order of their tags.
 fn captures(text: Str) -> Text {

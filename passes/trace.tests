@@ -1,4 +1,4 @@
-import ../tests/lisp
+import ../tests/support/lisp
 
 // What the program's value may be: the tags, and then a dot if it may be plain data.
 fn outcomes(text: Str) -> Text {

@@ -1,7 +1,7 @@
 // Reads all of a rewritten program's code, including the parts that no run reaches.
 import ./generate
-import ./lisp { Op }
-import ./untrimmed
+import ./support/lisp { Op }
+import ./support/untrimmed
 import ../stored_functions
 import ../target { DispatcherId, Expr, Program, VariableId }
 

@@ -1,9 +1,9 @@
 // Types each dispatcher as README.md tells a backend to, and checks all of its calls against that.
 import random
 import ./generate
-import ./lisp { Op }
-import ./trim_model { bodies, parts }
-import ./target_model
+import ./support/lisp { Op }
+import ./trim_generated { bodies, parts }
+import ./support/target_interpreter
 import ../source
 import ../stored_functions
 import ../target { Dispatcher, Expr, Program, VariantId }
@@ -71,7 +71,7 @@ test "a dispatcher whose cases take different variants takes plain data" {
   expect program.dispatchers == [Dispatcher { cases: [0, 1] }]
   expect taken(program, program.dispatchers[0], 0) == [1, 2]
   expect parameter_type(program, program.dispatchers[0], 0) is none
-  expect target_model.run(program).ending == "0"
+  expect target_interpreter.run(program).ending == "0"
 }
 
 test "passing it a record joins those variants" {
@@ -79,7 +79,7 @@ test "passing it a record joins those variants" {
   expect taken(program, program.dispatchers[0], 0) == [1, 1]
   expect program.variants[1].cases.map(case => case.tag) == [2, 3, 4]
   expect parameter_type(program, program.dispatchers[0], 0) == 1
-  expect target_model.run(program).ending == "0"
+  expect target_interpreter.run(program).ending == "0"
 }
 
 // The usual generated programs are typed, so they seldom pass both records and plain data to one

@@ -1,7 +1,7 @@
 // Random programs. Each expression is made to have a type, so that runs get far and pass many
 // functions around, but a few are given the wrong one on purpose.
 import random
-import ./lisp { Op }
+import ./support/lisp { Op }
 import ../source { Expr, Function, Statement }
 
 type Type = number | cell(Type) | function(List<Type>, Type)

@@ -1,8 +1,8 @@
 // Compares the layout with what a plain reading of the variants gives.
 import random
 import ./generate
-import ./lisp { Op }
-import ./target_model
+import ./support/lisp { Op }
+import ./support/target_interpreter
 import ../stored_functions
 import ../target { Program, VariantId }
 
@@ -75,7 +75,7 @@ test "a field of its own variant is boxed, and one that only holds such a varian
   expect program.variants[1].cases[0].fields == [target.Variable { name: "p", variant: 3 }]
   expect program.boxed == [[], [false], [], [true, true], [], []]
   expect program.order == [0, 2, 3, 1]
-  expect target_model.run(program).ending == "13"
+  expect target_interpreter.run(program).ending == "13"
 }
 
 test "variants that hold each other are both boxed" {

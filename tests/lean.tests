@@ -1,7 +1,7 @@
 // Examples of lean records.
-import ./lisp { Op }
-import ./source_model
-import ./target_model
+import ./support/lisp { Op }
+import ./support/source_interpreter
+import ./support/target_interpreter
 import ../listing
 import ../stored_functions
 import ../target { Program }
@@ -13,8 +13,8 @@ fn lean(text: Str) -> Program<Op> {
 // The globals, each tag's fields and how the program ends, if it runs as the source does.
 fn summary(text: Str, lean_records: Bool = true) -> Text {
   program = stored_functions.rewrite(lisp.parse(text), lisp.routes, lean_records)
-  run = target_model.run(program)
-  if run != source_model.run(lisp.parse(text)) { return "the runs differ" }
+  run = target_interpreter.run(program)
+  if run != source_interpreter.run(lisp.parse(text)) { return "the runs differ" }
   globals = program.globals.map(id => "{program.variables[id].name} ")
   cases = program.variants.flat_map(variant => variant.cases).sorted_by(case => case.tag)
   records = cases.map(case => "[{case.fields.map(field => field.name).join(" ")}]")
@@ -54,7 +54,7 @@ test "a global is bound once, and is read after its block has ended" {
 
   expect summary(text) == "k f [][][] 14"
   program = lean(text)
-  expect target_model.run(program).steps.count(step => step == "print 7") == 1
+  expect target_interpreter.run(program).steps.count(step => step == "print 7") == 1
   expect program.functions[2].body is some(:call(call)) and call.target == :dispatcher(0)
   expect program.dispatchers[0].cases == [0, 1]
 }

@@ -1,7 +1,7 @@
 // Compares each literal's origin and record with what a plain reading of the source gives. That
 // reading works on names, and shares nothing with the package.
 import ./generate
-import ./lisp { Op }
+import ./support/lisp { Op }
 import ../source { Expr, Function }
 import ../stored_functions
 import ../target { Origin, Tag }

@@ -2,7 +2,7 @@
 // and shares nothing. It walks every body that's been called, again and again, until it learns
 // nothing new.
 import ./generate
-import ./lisp { Op }
+import ./support/lisp { Op }
 import ../passes/flow { Value }
 import ../passes/resolve
 import ../stored_functions

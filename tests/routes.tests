@@ -1,9 +1,9 @@
 // What happens when a primitive's routes are left out, which the package can't know.
 import random
 import ./generate
-import ./lisp { Op }
-import ./source_model
-import ./target_model
+import ./support/lisp { Op }
+import ./support/source_interpreter
+import ./support/target_interpreter
 import ../source { Route }
 import ../stored_functions
 
@@ -23,7 +23,7 @@ test "with a route missing, only its check keeps a call from the wrong function"
   program = stored_functions.rewrite(lisp.parse(swapped), routes_without_set, each(false, true))
   expect program.main is :block(_, :call(call)) and call.target == :direct(0) and call.needs_check
   expect program.functions[1].body is none
-  expect target_model.run(program, checks_variants: false).ending == "bad_call"
+  expect target_interpreter.run(program, checks_variants: false).ending == "bad_call"
 }
 
 test "with that route, the call goes to a dispatcher of both functions" {
@@ -32,7 +32,7 @@ test "with that route, the call goes to a dispatcher of both functions" {
     and call.target == :dispatcher(0)
     and call.needs_check
   expect program.dispatchers[0].cases == [0, 1]
-  expect target_model.run(program).ending == "2"
+  expect target_interpreter.run(program).ending == "2"
 }
 
 // Leaves out a third of the routes, and says how the run compares with the source's.
@@ -45,8 +45,8 @@ fn with_some_routes(seed: u64, is_lean: Bool) -> Text {
     is_lean,
   )
 
-  run = target_model.run(program, checks_variants: false)
-  expected = source_model.run(tree)
+  run = target_interpreter.run(program, checks_variants: false)
+  expected = source_interpreter.run(tree)
   if run == expected { return "same" }
   is_start = run.steps == expected.steps.first_items(run.steps.size)
   if is_start and run.ending == "bad_call" { "failed a check" } else { "wrong" }

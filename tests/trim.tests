@@ -1,7 +1,7 @@
 // Examples of what lean records do with the records that are empty.
-import ./lisp { Op }
-import ./source_model
-import ./target_model
+import ./support/lisp { Op }
+import ./support/source_interpreter
+import ./support/target_interpreter
 import ../listing
 import ../stored_functions
 
@@ -13,8 +13,8 @@ fn op_name(op: Op) -> Text {
 // runs as the source does.
 fn code(text: Str, lean_records: Bool = true) -> List<Text> {
   program = stored_functions.rewrite(lisp.parse(text), lisp.routes, lean_records)
-  run = target_model.run(program)
-  if run != source_model.run(lisp.parse(text)) { return ["the runs differ"] }
+  run = target_interpreter.run(program)
+  if run != source_interpreter.run(lisp.parse(text)) { return ["the runs differ"] }
   var lines = List<Text>()
   for line in listing.text(program, op_name).lines()[program.variants.size..] {
     if line.starts_with(" ") or line.starts_with("}") {

@@ -1,9 +1,9 @@
 // Random programs with no types. They have long lists of parameters and arguments, which those of
 // generate.tests don't, and some have mistakes for which they should be refused.
 import random
-import ./lisp { Op }
-import ./source_model
-import ./target_model
+import ./support/lisp { Op }
+import ./support/source_interpreter
+import ./support/target_interpreter
 import ../source { Expr, Function, Invalid, Statement }
 import ../stored_functions
 
@@ -174,9 +174,10 @@ test "a program with no mistake runs as it did, however many arguments its calls
   for offset in 0..10 {
     tree = program(seed +% u64(offset))
     if not mistakes(tree, [], none).is_empty() { continue }
-    expected = source_model.run(tree)
+    expected = source_interpreter.run(tree)
     for is_lean in [false, true] {
-      expect target_model.run(stored_functions.rewrite(tree, lisp.routes, is_lean)) == expected
+      expect target_interpreter.run(stored_functions.rewrite(tree, lisp.routes, is_lean))
+        == expected
     }
   }
 }
@@ -187,7 +188,7 @@ test "the untyped programs have each kind of mistake, and many have none and run
   for seed in 0..400 {
     tree = program(u64(seed))
     counts.increment(match mistakes(tree, [], none) {
-      [] => if source_model.run(tree).ending == "bad_call" { "stopped" } else { "ran" }
+      [] => if source_interpreter.run(tree).ending == "bad_call" { "stopped" } else { "ran" }
       [first, ..] => "{first.problem}".cut('(').0
     })
   }

@@ -2,9 +2,9 @@
 // the package, and compares the rest of the result with what's given without the option.
 import random
 import ./generate
-import ./lisp { Op }
-import ./source_model
-import ./target_model
+import ./support/lisp { Op }
+import ./support/source_interpreter
+import ./support/target_interpreter
 import ../source { Expr, Function }
 import ../stored_functions
 import ../target { Program, Tag, VariableId }
@@ -170,7 +170,7 @@ test "so are those of three recursive functions, whichever mention each other fr
 
 test "with lean records, any program runs the same primitives and ends the same way" (seed: u64) {
   for tree in trees(seed) {
-    expect target_model.run(lean(tree)) == source_model.run(tree)
+    expect target_interpreter.run(lean(tree)) == source_interpreter.run(tree)
   }
 }
 
@@ -228,7 +228,7 @@ test "the generated programs have globals and renamed fields, and most run to th
       fields = program.variants.flat_map(variant => variant.cases.flat_map(case => case.fields))
       with_globals += Int(not program.globals.is_empty())
       with_renamed += Int(fields.any(field => field.name.has('_')))
-      finished += Int(target_model.run(program).ending.to_int() is not none)
+      finished += Int(target_interpreter.run(program).ending.to_int() is not none)
     }
   }
 

@@ -5,7 +5,7 @@
 // A statement is (let x VALUE), (rec (f (x) BODY) …) or an expression. A literal's label is its
 // line and column.
 import scan
-import ../source { Expr, Function, Route, Statement }
+import ../../source { Expr, Function, Route, Statement }
 
 pub type Op =
   | number(Int)

@@ -1,7 +1,7 @@
 // What a source program means: an interpreter whose closures keep their whole environment.
 import ./lisp { Op, parse }
 import ./machine { Machine, Run, Stop, Value }
-import ../source { Expr, Function }
+import ../../source { Expr, Function }
 
 type Scope = List<(Text, Frozen<Value<Closure>>)>
 type Group = Frozen<List<(Text, Function<Op>)>>

@@ -3,7 +3,7 @@
 // makes.
 import ./lisp { Op }
 import ./machine { Machine, Run, Stop, Value }
-import ../target { Call, Expr, Program, Tag, VariableId, VariantId }
+import ../../target { Call, Expr, Program, Tag, VariableId, VariantId }
 
 type Record { tag: Tag, fields: Frozen<List<Value<Record>>> }
 type Frame = Map<VariableId, Value<Record>>

@@ -1,15 +1,15 @@
 // A program with lean records, as it stands before its empty ones are taken out of variables.
 import ./lisp { Op }
-import ../passes/emit
-import ../passes/flow
-import ../passes/found { Found }
-import ../passes/group
-import ../passes/lean
-import ../passes/plan
-import ../passes/resolve
-import ../passes/trace
-import ../source
-import ../target
+import ../../passes/emit
+import ../../passes/flow
+import ../../passes/found { Found }
+import ../../passes/group
+import ../../passes/lean
+import ../../passes/plan
+import ../../passes/resolve
+import ../../passes/trace
+import ../../source
+import ../../target
 
 pub fn rewrite(tree: source.Expr<Op>) -> target.Program<Op> {
   var resolved = resolve.resolve(tree, is_lean: true)

@@ -1,10 +1,10 @@
 // Compares what's done with empty records to a plain reading of the rules, on generated programs.
 import random
 import ./generate
-import ./lisp { Op }
-import ./source_model
-import ./target_model
-import ./untrimmed
+import ./support/lisp { Op }
+import ./support/source_interpreter
+import ./support/target_interpreter
+import ./support/untrimmed
 import ../passes/resolve
 import ../source
 import ../stored_functions
@@ -168,7 +168,7 @@ test "the callees, bindings and blocks are as a plain reading gives, and nothing
 test "a program that's full of calls runs the same primitives and ends the same way" (seed: u64) {
   for offset in 0..5 {
     tree = full_of_calls(seed +% u64(offset))
-    expect target_model.run(lean(tree)) == source_model.run(tree)
+    expect target_interpreter.run(lean(tree)) == source_interpreter.run(tree)
   }
 }
 
