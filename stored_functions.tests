@@ -1,4 +1,4 @@
-import ./tests/generate
+import ./tests/generators/typed
 import ./tests/support/lisp { Op }
 import ./tests/support/source_interpreter
 import ./tests/support/target_interpreter
@@ -119,13 +119,13 @@ test "a route that was left out makes a call fail, and never runs the wrong func
 
 test "any program runs the same primitives in the same order, and ends the same way" (seed: u64) {
   for offset in 0..5 {
-    program = generate.program(seed +% u64(offset))
+    program = typed.program(seed +% u64(offset))
     expect target_interpreter.run(rewrite(program, lisp.routes)) == source_interpreter.run(program)
   }
 }
 
 test "every literal has its own row in the table of origins" (seed: u64) {
-  program = rewrite(generate.program(seed), lisp.routes)
+  program = rewrite(typed.program(seed), lisp.routes)
   expect program.origins.size == program.functions.size
   for tag, origin in program.origins { expect origin.label == "{tag}" }
 }
@@ -189,7 +189,7 @@ test "a case's fields have the captures' names and variants" {
 }
 
 test "every tag is in just one variant, and so are a dispatcher's cases" (seed: u64) {
-  program = rewrite(generate.program(seed), lisp.routes)
+  program = rewrite(typed.program(seed), lisp.routes)
   var tags = List<target.Tag>()
   for id, variant in program.variants {
     for case in variant.cases {
@@ -211,7 +211,7 @@ test "every tag is in just one variant, and so are a dispatcher's cases" (seed: 
 test "the generated programs have dispatchers, and end in every way" {
   var endings = Map<Text, Int>(), with_dispatchers = 0
   for seed in 0..200 {
-    program = rewrite(generate.program(u64(seed)), lisp.routes)
+    program = rewrite(typed.program(u64(seed)), lisp.routes)
     run = target_interpreter.run(program)
     endings.increment(if run.ending.to_int() is none { run.ending } else { "number" })
     with_dispatchers += Int(not program.dispatchers.is_empty())

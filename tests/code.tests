@@ -1,5 +1,5 @@
 // Reads all of a rewritten program's code, including the parts that no run reaches.
-import ./generate
+import ./generators/typed
 import ./support/lisp { Op }
 import ./support/untrimmed
 import ../stored_functions
@@ -59,7 +59,7 @@ fn surveys(program: Program<Op>) -> List<Survey> {
 }
 
 test "a body uses only what's in scope, and binds nothing twice" (seed: u64, is_lean: Bool) {
-  for body in surveys(stored_functions.rewrite(generate.program(seed), lisp.routes, is_lean)) {
+  for body in surveys(stored_functions.rewrite(typed.program(seed), lisp.routes, is_lean)) {
     expect body.stray == []
     expect Set.of(body.bound).size == body.bound.size
   }
@@ -67,7 +67,7 @@ test "a body uses only what's in scope, and binds nothing twice" (seed: u64, is_
 
 // A lean record keeps a field whose only use was in a callee that has been replaced.
 test "a body uses every field of its record" (seed: u64, is_lean: Bool) {
-  tree = generate.program(seed)
+  tree = typed.program(seed)
   program = if is_lean {
     untrimmed.rewrite(tree)
   } else {
@@ -81,7 +81,7 @@ test "a body uses every field of its record" (seed: u64, is_lean: Bool) {
 }
 
 test "each dispatcher is called, and no two have the same cases" (seed: u64) {
-  program = stored_functions.rewrite(generate.program(seed), lisp.routes)
+  program = stored_functions.rewrite(typed.program(seed), lisp.routes)
   called = Set.of(surveys(program).flat_map(body => body.dispatchers.keys()))
   expect called == Set.of(List.filled_by(program.dispatchers.size, id => Size(id)))
   expect Set.of(program.dispatchers).size == program.dispatchers.size

@@ -1,6 +1,6 @@
 // Types each dispatcher as README.md tells a backend to, and checks all of its calls against that.
-import random
-import ./generate
+import ./generators/mixed
+import ./generators/typed
 import ./support/lisp { Op }
 import ./trim_generated { bodies, parts }
 import ./support/target_interpreter
@@ -82,38 +82,8 @@ test "passing it a record joins those variants" {
   expect target_interpreter.run(program).ending == "0"
 }
 
-// The usual generated programs are typed, so they seldom pass both records and plain data to one
-// parameter. These have a few functions, which are called alone and through choices.
-fn mixed(seed: u64) -> source.Expr<Op> {
-  var rng = random.new(seed)
-  functions =
-    List.filled_by(4, i => "(let f{i} (fn (x y) {["0", "x", "y", "(fn () 1)"][rng.below(4)]}))")
-  calls = List.filled_by(5, _ => mixed_call(edit rng, 2))
-  lisp.parse("(do (let kept (cell.a 0)) {functions.join(" ")} {calls.join(" ")})")
-}
-
-fn mixed_call(edit rng: random.Rng, depth: Int) -> Text {
-  callee = if rng.below(3) == 0 {
-    "(if 0 f{rng.below(4)} f{rng.below(4)})"
-  } else {
-    "f{rng.below(4)}"
-  }
-
-  "({callee} {mixed_value(edit rng, depth - 1)} {mixed_value(edit rng, depth - 1)})"
-}
-
-fn mixed_value(edit rng: random.Rng, depth: Int) -> Text {
-  match rng.below(10) {
-    0..=2 => "(fn () 2)"
-    3 if depth > 0 => mixed_call(edit rng, depth)
-    4 if depth > 0 => "(exchange.a kept {mixed_value(edit rng, depth - 1)})"
-    5 if depth > 0 => "(if 1 0 (print {mixed_value(edit rng, depth - 1)}))"
-    else => "0"
-  }
-}
-
 fn programs(seed: u64, is_lean: Bool) -> List<Program<Op>> {
-  [generate.program(seed), mixed(seed)].map(
+  [typed.program(seed), mixed.program(seed)].map(
     tree => stored_functions.rewrite(tree, lisp.routes, is_lean)
   )
 }
@@ -144,7 +114,7 @@ test "the cases of a dispatcher that return records all return one variant" (
 test "the generated dispatchers take records, have cases that differ, and return records" {
   var given_records = 0, differing = 0, returning = 0
   for seed in 0..200 {
-    program = stored_functions.rewrite(mixed(u64(seed)), lisp.routes)
+    program = stored_functions.rewrite(mixed.program(u64(seed)), lisp.routes)
     for (found, dispatcher, at) in passed(program) {
       given_records += Int(not found.is_empty())
       differing += Int(Set.of(taken(program, dispatcher, at).filter_map(each => each)).size > 1)

@@ -1,6 +1,6 @@
 // Compares the layout with what a plain reading of the variants gives.
 import random
-import ./generate
+import ./generators/typed
 import ./support/lisp { Op }
 import ./support/target_interpreter
 import ../stored_functions
@@ -94,7 +94,7 @@ test "a variant that has just become ready goes before a higher one that was wai
 }
 
 test "any program has the layout that a plain reading gives" (seed: u64, is_lean: Bool) {
-  expect has_plain_layout(stored_functions.rewrite(generate.program(seed), lisp.routes, is_lean))
+  expect has_plain_layout(stored_functions.rewrite(typed.program(seed), lisp.routes, is_lean))
 }
 
 // Each of these makers returns a record of its own variant, with a field for each maker. Bit

@@ -1,7 +1,7 @@
 // Compares lean records with what a plain reading of the source gives, which shares nothing with
 // the package, and compares the rest of the result with what's given without the option.
-import random
-import ./generate
+import ./generators/crowded
+import ./generators/typed
 import ./support/lisp { Op }
 import ./support/source_interpreter
 import ./support/target_interpreter
@@ -113,41 +113,9 @@ fn plain_records(tree: Expr<Op>) -> Records {
   (globals, List.filled_by(reader.mentions.size, tag => reader.fields(tag)))
 }
 
-// The usual generated programs seldom have a helper whose variable has been hidden. These are full
-// of them. Their names are all in scope from the start, and their functions take no arguments.
-fn crowded(seed: u64) -> Expr<Op> {
-  var rng = random.new(seed)
-  start = "(let a 1) (let b 2) (let a_0 3) (let f (fn () a)) (let g (fn () b))"
-  lisp.parse("(do {start} {block(edit rng, 3)})")
-}
-
-fn number_name(edit rng: random.Rng) -> Str { ["a", "a", "b", "a_0"][rng.below(4)] }
-fn function_name(edit rng: random.Rng) -> Str { ["f", "g"][rng.below(2)] }
-
-fn number(edit rng: random.Rng, depth: Int) -> Text {
-  match rng.below(if depth <= 0 { 2 } else { 6 }) {
-    0 => number_name(edit rng)
-    1 => "({function_name(edit rng)})"
-    2 => "((fn ({number_name(edit rng)}) {number(edit rng, depth - 1)}) {rng.below(100)})"
-    3 => block(edit rng, depth - 1)
-    else => "(+ {number(edit rng, depth - 1)} {number(edit rng, depth - 1)})"
-  }
-}
-
-fn block(edit rng: random.Rng, depth: Int) -> Text {
-  statements = List.filled_by(rng.below(7), _ => match rng.below(8) {
-    0..=2 => "(let {number_name(edit rng)} (+ {rng.below(100)} {number(edit rng, 0)}))"
-    3..=5 => "(let {function_name(edit rng)} (fn () {number(edit rng, depth)}))"
-    6 => "(let {function_name(edit rng)} (if {rng.below(2)} f g))"
-    else => "(rec (f () {number(edit rng, depth)}) (g () (if 0 (f) {number_name(edit rng)})))"
-  })
-
-  "(do {statements.join(" ")} {number(edit rng, depth)})"
-}
-
 // Each program is also put inside a literal, where its globals have to be fields.
 fn trees(seed: u64) -> List<Expr<Op>> {
-  [generate.program(seed), crowded(seed)].flat_map(body => {
+  [typed.program(seed), crowded.program(seed)].flat_map(body => {
     [body, :call(:function(Function { parameters: [], body }), [])]
   })
 }

@@ -1,6 +1,6 @@
 // Compares each literal's origin and record with what a plain reading of the source gives. That
 // reading works on names, and shares nothing with the package.
-import ./generate
+import ./generators/typed
 import ./support/lisp { Op }
 import ../source { Expr, Function }
 import ../stored_functions
@@ -127,7 +127,7 @@ fn read(program: Expr<Op>) -> Reader {
 }
 
 test "each origin has its literal's label and name, and the nearest literal around it" (seed: u64) {
-  program = generate.program(seed)
+  program = typed.program(seed)
   expect stored_functions.rewrite(program, lisp.routes).origins == read(program).origins
 }
 
@@ -137,7 +137,7 @@ fn fields(program: Expr<Op>) -> List<List<Text>> {
 }
 
 test "a record has just the variables that its function needs, in their order" (seed: u64) {
-  program = generate.program(seed)
+  program = typed.program(seed)
   expect fields(program) == read(program).fields
 }
 

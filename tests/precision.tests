@@ -1,7 +1,7 @@
 // Compares the calls' targets and the variants with those of a textbook 0-CFA, which has no graph
 // and shares nothing. It walks every body that's been called, again and again, until it learns
 // nothing new.
-import ./generate
+import ./generators/typed
 import ./support/lisp { Op }
 import ../passes/flow { Value }
 import ../passes/resolve
@@ -161,7 +161,7 @@ fn Model.all_agree(
 }
 
 test "each call has exactly the targets that a textbook analysis finds" (seed: u64) {
-  program = generate.program(seed)
+  program = typed.program(seed)
   resolved = resolve.resolve(program)
   var model = Model { program: resolved }
   model.settle()
@@ -193,7 +193,7 @@ fn Model.variants(self) -> List<List<Size>> {
 }
 
 test "tags share a variant just when a textbook analysis finds that they must" (seed: u64) {
-  program = generate.program(seed)
+  program = typed.program(seed)
   resolved = resolve.resolve(program)
   var model = Model { program: resolved }
   model.settle()
@@ -204,7 +204,7 @@ test "tags share a variant just when a textbook analysis finds that they must" (
 
 // The model only knows the places of the code that's called, and no other code is kept.
 test "a place has a variant just when a textbook analysis finds a function there" (seed: u64) {
-  program = generate.program(seed)
+  program = typed.program(seed)
   resolved = resolve.resolve(program)
   var model = Model { program: resolved }
   model.settle()

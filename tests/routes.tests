@@ -1,6 +1,6 @@
 // What happens when a primitive's routes are left out, which the package can't know.
 import random
-import ./generate
+import ./generators/typed
 import ./support/lisp { Op }
 import ./support/source_interpreter
 import ./support/target_interpreter
@@ -37,7 +37,7 @@ test "with that route, the call goes to a dispatcher of both functions" {
 
 // Leaves out a third of the routes, and says how the run compares with the source's.
 fn with_some_routes(seed: u64, is_lean: Bool) -> Text {
-  tree = generate.program(seed)
+  tree = typed.program(seed)
   var rng = random.new(seed)
   program = stored_functions.rewrite(
     tree,

@@ -1,6 +1,6 @@
 // Compares what's done with empty records to a plain reading of the rules, on generated programs.
-import random
-import ./generate
+import ./generators/full_of_calls
+import ./generators/typed
 import ./support/lisp { Op }
 import ./support/source_interpreter
 import ./support/target_interpreter
@@ -106,58 +106,11 @@ fn plain_program(tree: source.Expr<Op>) -> Program<Op> {
   after
 }
 
-// The usual generated programs seldom call a function that no primitive has touched, except by its
-// name. These have every kind of callee. Their functions take one argument, and n is a number.
-fn full_of_calls(seed: u64) -> source.Expr<Op> {
-  var rng = random.new(seed)
-  lisp.parse("(do (let n 0) (let f (fn (n) 1)) (let g f) {number(edit rng, 4)})")
-}
-
-fn name(edit rng: random.Rng) -> Str { ["f", "g"][rng.below(2)] }
-
-fn number(edit rng: random.Rng, depth: Int) -> Text {
-  if depth <= 0 { return ["n", "0", "1"][rng.below(3)] }
-  inner = depth - 1
-  match rng.below(5) {
-    0 => "(do {statements(edit rng, inner)} {number(edit rng, inner)})"
-    1 => "((fn ({name(edit rng)}) {number(edit rng, inner)}) {function(edit rng, inner)})"
-    2 => "(+ {number(edit rng, inner)} {number(edit rng, inner)})"
-    else => "({function(edit rng, inner)} {number(edit rng, inner)})"
-  }
-}
-
-fn function(edit rng: random.Rng, depth: Int) -> Text {
-  if depth <= 0 { return name(edit rng) }
-  inner = depth - 1
-  match rng.below(12) {
-    0..=2 => "(fn (n) {number(edit rng, depth)})"
-    3..=4 => {
-      condition = if rng.below(3) == 0 { function(edit rng, inner) } else { number(edit rng, 0) }
-      "(if {condition} {function(edit rng, inner)} {function(edit rng, 0)})"
-    }
-    5 => "(do {statements(edit rng, inner)} {function(edit rng, inner)})"
-    6 => "((fn () {function(edit rng, inner)}))"
-    7 => if rng.below(2) == 0 { "(print {name(edit rng)})" } else { "(if n n {name(edit rng)})" }
-    else => name(edit rng)
-  }
-}
-
-fn statements(edit rng: random.Rng, depth: Int) -> Text {
-  List
-    .filled_by(rng.below(4), _ => match rng.below(6) {
-      0 => function(edit rng, depth)
-      1 => "(rec (f (n) {number(edit rng, depth)}) (g (n) (if n (f 0) n)))"
-      2..=3 => "(let {name(edit rng)} (fn (n) {number(edit rng, depth)}))"
-      else => "(let {name(edit rng)} {function(edit rng, depth)})"
-    })
-    .join(" ")
-}
-
 fn lean(tree: source.Expr<Op>) -> Program<Op> {
   stored_functions.rewrite(tree, lisp.routes, lean_records: true)
 }
 
-fn trees(seed: u64) -> List<source.Expr<Op>> { [generate.program(seed), full_of_calls(seed)] }
+fn trees(seed: u64) -> List<source.Expr<Op>> { [typed.program(seed), full_of_calls.program(seed)] }
 
 test "the callees, bindings and blocks are as a plain reading gives, and nothing else changes" (
   seed: u64,
@@ -167,7 +120,7 @@ test "the callees, bindings and blocks are as a plain reading gives, and nothing
 
 test "a program that's full of calls runs the same primitives and ends the same way" (seed: u64) {
   for offset in 0..5 {
-    tree = full_of_calls(seed +% u64(offset))
+    tree = full_of_calls.program(seed +% u64(offset))
     expect target_interpreter.run(lean(tree)) == source_interpreter.run(tree)
   }
 }
@@ -180,7 +133,7 @@ pub fn bodies(program: Program<Op>) -> List<Expr<Op>> {
 test "the generated programs call functions with no fields through each kind of callee" {
   var counts = Map<Text, Int>()
   for seed in 0..200 {
-    program = untrimmed.rewrite(full_of_calls(u64(seed)))
+    program = untrimmed.rewrite(full_of_calls.program(u64(seed)))
     for expr in bodies(program).flat_map(parts) {
       (call, _) = empty_call(expr, program) else continue
       kind = match call.record {

@@ -1,8 +1,8 @@
-// Random programs. Each expression is made to have a type, so that runs get far and pass many
-// functions around, but a few are given the wrong one on purpose.
+// The random programs that most tests use. Each expression is made to have a type, so that runs get
+// far and pass many functions around, but a few are given the wrong one on purpose.
 import random
-import ./support/lisp { Op }
-import ../source { Expr, Function, Statement }
+import ../support/lisp { Op }
+import ../../source { Expr, Function, Statement }
 
 type Type = number | cell(Type) | function(List<Type>, Type)
 type Scope = List<(Text, Type)>
