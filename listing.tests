@@ -1,21 +1,14 @@
-import ./stored_functions
-import ./tests/support/lisp
+import ./tests/support/rewriting { op_name, rewritten }
 
 test "a listing shows the variants, the dispatchers and each kind of expression" {
-  program = lisp.parse("""
+  program = rewritten("""
     (do (rec (sum (n k) (if n (sum (- n 1) (fn (rest) (k (+ n rest)))) (k 0))))
         (fn () 1)
         (7)
         (sum 10 (fn (x) x)))
     """)
 
-  listed = text(stored_functions.rewrite(program, lisp.routes), op => if op is :number(n) {
-    "{n}"
-  } else {
-    "{op}"
-  })
-
-  expect listed.lines() == [
+  expect text(program, op_name).lines() == [
     "variant V0 = sum#0[]",
     "variant V1 = #1[n, k: box V1] | #3[]",
     "variant V2 = #2[]",
@@ -36,8 +29,7 @@ test "a listing shows the variants, the dispatchers and each kind of expression"
 }
 
 test "a listing marks only the boxed fields, and none in a program that has no layout" {
-  source = lisp.parse("(do (let f (fn () 1)) (let wrap (fn (k) (fn () (f k)))) (wrap (wrap 0)))")
-  program = stored_functions.rewrite(source, lisp.routes)
+  program = rewritten("(do (let f (fn () 1)) (let wrap (fn (k) (fn () (f k)))) (wrap (wrap 0)))")
   expect text(program, op => "{op}").lines().has("variant V2 = #2[f: V0, k: box V2]")
   expect text(Program { ..program, boxed: [] }, op => "{op}")
     .lines()
@@ -45,8 +37,7 @@ test "a listing marks only the boxed fields, and none in a program that has no l
 }
 
 test "a listing shows the globals, and where a helper's record is made afresh" {
-  source = lisp.parse("(do (let n 1) (let f (fn () n)) (let g f) ((fn () (g f))))")
-  program = stored_functions.rewrite(source, lisp.routes, lean_records: true)
+  program = rewritten("(do (let n 1) (let f (fn () n)) (let g f) ((fn () (g f))))", is_lean: true)
   expect text(program, op => "{op}").lines()[2..8] == [
     "global n.0",
     "global g.2: V0",

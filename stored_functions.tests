@@ -1,15 +1,8 @@
 import ./tests/generators/typed
 import ./tests/support/lisp { Op }
+import ./tests/support/rewriting { ending, rewritten }
 import ./tests/support/source_interpreter
 import ./tests/support/target_interpreter
-
-fn rewritten(text: Str) -> target.Program<Op> { rewrite(lisp.parse(text), lisp.routes) }
-
-// How the program ends, if rewriting it changes nothing that can be seen.
-fn ending(text: Str) -> Text {
-  run = target_interpreter.run(rewritten(text))
-  if run == source_interpreter.run(lisp.parse(text)) { run.ending } else { "the runs differ" }
-}
 
 test "a literal becomes a record of what it captures, and its call becomes direct" {
   program = rewritten("(do (let n 1) ((fn (x) (+ x n)) n))")
@@ -226,7 +219,7 @@ test "members of a group that all call each other hold every variable, or none i
   ids = List.filled_by(20, i => Size(i))
   bindings = ids.map(i => "(let y{i} 0)").join(" ")
   members = ids.map(i => "(f{i} (x) (+ {ids.map(j => "(f{j} y{i})").join(" ")}))").join(" ")
-  program = rewrite(lisp.parse("(do {bindings} (rec {members}) (f0 0))"), lisp.routes, is_lean)
+  program = rewritten("(do {bindings} (rec {members}) (f0 0))", is_lean)
   expect program.functions.size == 20
   expect program.globals == if is_lean { ids } else { [] }
   for function in program.functions {

@@ -2,9 +2,9 @@
 import ./generators/mixed
 import ./generators/typed
 import ./support/lisp { Op }
-import ./trim_generated { bodies, parts }
+import ./support/rewriting { rewritten }
 import ./support/target_interpreter
-import ../source
+import ./support/walk { bodies, parts }
 import ../stored_functions
 import ../target { Dispatcher, Expr, Program, VariantId }
 
@@ -63,7 +63,7 @@ fn given(argument: Str, is_lean: Bool) -> Program<Op> {
         ((if 1 f g) {argument}))
     """
 
-  stored_functions.rewrite(lisp.parse(text), lisp.routes, is_lean)
+  rewritten(text, is_lean)
 }
 
 test "a dispatcher whose cases take different variants takes plain data" {

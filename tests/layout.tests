@@ -2,13 +2,10 @@
 import random
 import ./generators/typed
 import ./support/lisp { Op }
+import ./support/rewriting { rewritten }
 import ./support/target_interpreter
 import ../stored_functions
 import ../target { Program, VariantId }
-
-fn rewritten(text: Str, lean_records: Bool = false) -> Program<Op> {
-  stored_functions.rewrite(lisp.parse(text), lisp.routes, lean_records)
-}
 
 // Whether `from` is `to`, or holds it through any chain of fields.
 fn leads_to(program: Program<Op>, from: VariantId, to: VariantId) -> Bool {
@@ -68,7 +65,7 @@ test "a field of its own variant is boxed, and one that only holds such a varian
           (let dbl (fn (x) (* x 2)))
           ((later (compose (compose inc dbl) inc))))
       """,
-    lean_records: each(false, true),
+    is_lean: each(false, true),
   )
 
   expect program.variants[3].cases.map(case => case.tag) == [3, 4, 5]
@@ -81,7 +78,7 @@ test "a field of its own variant is boxed, and one that only holds such a varian
 test "variants that hold each other are both boxed" {
   program = rewritten(
     "(do (let a (fn (p) (fn () p))) (let b (fn (q) (fn (z) q))) (a (b (a 0))))",
-    lean_records: each(false, true),
+    is_lean: each(false, true),
   )
   expect program.boxed == [[], [true], [], [true]]
   expect program.order == [0, 1, 2, 3]

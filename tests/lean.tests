@@ -1,24 +1,15 @@
 // Examples of lean records.
-import ./support/lisp { Op }
-import ./support/source_interpreter
+import ./support/rewriting { ending, rewritten }
 import ./support/target_interpreter
 import ../listing
-import ../stored_functions
-import ../target { Program }
 
-fn lean(text: Str) -> Program<Op> {
-  stored_functions.rewrite(lisp.parse(text), lisp.routes, lean_records: true)
-}
-
-// The globals, each tag's fields and how the program ends, if it runs as the source does.
-fn summary(text: Str, lean_records: Bool = true) -> Text {
-  program = stored_functions.rewrite(lisp.parse(text), lisp.routes, lean_records)
-  run = target_interpreter.run(program)
-  if run != source_interpreter.run(lisp.parse(text)) { return "the runs differ" }
+// The globals, each tag's fields and how the program ends.
+fn summary(text: Str, is_lean: Bool = true) -> Text {
+  program = rewritten(text, is_lean)
   globals = program.globals.map(id => "{program.variables[id].name} ")
   cases = program.variants.flat_map(variant => variant.cases).sorted_by(case => case.tag)
   records = cases.map(case => "[{case.fields.map(field => field.name).join(" ")}]")
-  "{globals.join("")}{records.join("")} {run.ending}"
+  "{globals.join("")}{records.join("")} {ending(text, is_lean)}"
 }
 
 test "a variable at the top becomes a global if a literal refers to it, and a helper isn't held" {
@@ -30,8 +21,8 @@ test "a variable at the top becomes a global if a literal refers to it, and a he
     """
 
   expect summary(text) == "rate [][] 45"
-  expect summary(text, lean_records: false) == "[rate][scale] 45"
-  listed = listing.text(lean(text), op => "{op}")
+  expect summary(text, is_lean: false) == "[rate][scale] 45"
+  listed = listing.text(rewritten(text, is_lean: true), op => "{op}")
   expect listed.contains("scale#0(scale#0[], scale#0(scale#0[], x.4))")
   expect listed.contains("twice#1(twice#1[], n.1)")
 }
@@ -53,7 +44,7 @@ test "a global is bound once, and is read after its block has ended" {
     """
 
   expect summary(text) == "k f [][][] 14"
-  program = lean(text)
+  program = rewritten(text, is_lean: true)
   expect target_interpreter.run(program).steps.count(step => step == "print 7") == 1
   expect program.functions[2].body is some(:call(call)) and call.target == :dispatcher(0)
   expect program.dispatchers[0].cases == [0, 1]
@@ -96,7 +87,7 @@ test "a record holds its helpers' fields, and a second name for a helper is an o
     """
 
   expect summary(text) == "[][a][a b][a b][c k] 321"
-  program = lean(text)
+  program = rewritten(text, is_lean: true)
   expect program.variants[4].cases[0].fields[1].variant == program.functions[1].variant
   expect program.boxed[4] == [false, false]
 }

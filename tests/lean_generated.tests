@@ -3,11 +3,12 @@
 import ./generators/crowded
 import ./generators/typed
 import ./support/lisp { Op }
+import ./support/rewriting { lean }
 import ./support/source_interpreter
 import ./support/target_interpreter
 import ../source { Expr, Function }
 import ../stored_functions
-import ../target { Program, Tag, VariableId }
+import ../target { Tag, VariableId }
 
 // `around` has the literals that it's declared inside, and a helper has its literal's tag.
 type Declared { name: Text, around: List<Tag>, helper: Tag? = none }
@@ -92,10 +93,6 @@ fn Reader.fields(self, tag: Tag) -> List<VariableId> {
       and tags.any(each => @mentions[each].has(id))
       and not @is_global(id)
   })
-}
-
-fn lean(tree: Expr<Op>) -> Program<Op> {
-  stored_functions.rewrite(tree, lisp.routes, lean_records: true)
 }
 
 // The globals, and each tag's fields.

@@ -5,17 +5,24 @@ import ./generators/typed
 import ./support/lisp { Op }
 import ../passes/flow { Value }
 import ../passes/resolve
+import ../source
 import ../stored_functions
 import ../target
 
 type Place = variable(Size) | returned(Size) | cells(Text) | callee(resolve.Site)
 
 type Model {
-  program: read resolve.Program<Op>,
+  program: resolve.Program<Op>,
   known: Map<Place, Set<Value>> = Map(),
   called: Set<Size> = Set(),
   // What each expression was found to give, in the latest round.
   given: List<Set<Value>> = [],
+}
+
+fn Model.new(tree: source.Expr<Op>) -> Model {
+  var model = Model { program: resolve.resolve(tree) }
+  model.settle()
+  model
 }
 
 fn Model.settle(edit self) {
@@ -162,15 +169,12 @@ fn Model.all_agree(
 
 test "each call has exactly the targets that a textbook analysis finds" (seed: u64) {
   program = typed.program(seed)
-  resolved = resolve.resolve(program)
-  var model = Model { program: resolved }
-  model.settle()
-
+  model = Model(program)
   rewritten = stored_functions.rewrite(program, lisp.routes)
-  expect model.agrees(resolved.main, rewritten.main, rewritten.dispatchers)
+  expect model.agrees(model.program.main, rewritten.main, rewritten.dispatchers)
   for tag, function in rewritten.functions {
     expect (function.body is not none) == model.called.has(tag)
-    if function.body is some(after) and resolved.functions[tag].body is some(before) {
+    if function.body is some(after) and model.program.functions[tag].body is some(before) {
       expect model.agrees(before, after, rewritten.dispatchers)
     }
   }
@@ -194,10 +198,7 @@ fn Model.variants(self) -> List<List<Size>> {
 
 test "tags share a variant just when a textbook analysis finds that they must" (seed: u64) {
   program = typed.program(seed)
-  resolved = resolve.resolve(program)
-  var model = Model { program: resolved }
-  model.settle()
-
+  model = Model(program)
   variants = stored_functions.rewrite(program, lisp.routes).variants
   expect variants.map(variant => variant.cases.map(case => case.tag)) == model.variants()
 }
@@ -205,10 +206,7 @@ test "tags share a variant just when a textbook analysis finds that they must" (
 // The model only knows the places of the code that's called, and no other code is kept.
 test "a place has a variant just when a textbook analysis finds a function there" (seed: u64) {
   program = typed.program(seed)
-  resolved = resolve.resolve(program)
-  var model = Model { program: resolved }
-  model.settle()
-
+  model = Model(program)
   rewritten = stored_functions.rewrite(program, lisp.routes)
   for place, values in model.known {
     variant = match place {

@@ -2,6 +2,7 @@
 import random
 import ./generators/typed
 import ./support/lisp { Op }
+import ./support/rewriting { rewritten }
 import ./support/source_interpreter
 import ./support/target_interpreter
 import ../source { Route }
@@ -27,7 +28,7 @@ test "with a route missing, only its check keeps a call from the wrong function"
 }
 
 test "with that route, the call goes to a dispatcher of both functions" {
-  program = stored_functions.rewrite(lisp.parse(swapped), lisp.routes, each(false, true))
+  program = rewritten(swapped, each(false, true))
   expect program.main is :block(_, :call(call))
     and call.target == :dispatcher(0)
     and call.needs_check

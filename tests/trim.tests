@@ -1,33 +1,7 @@
 // Examples of what lean records do with the records that are empty.
-import ./support/lisp { Op }
-import ./support/source_interpreter
-import ./support/target_interpreter
-import ../listing
-import ../stored_functions
+import ./support/rewriting { code, rewritten }
 
-fn op_name(op: Op) -> Text {
-  if op is :number(n) { "{n}" } else { "{op}" }
-}
-
-// The listing after its variants, with a line for each body, and then how the program ends, if it
-// runs as the source does.
-fn code(text: Str, lean_records: Bool = true) -> List<Text> {
-  program = stored_functions.rewrite(lisp.parse(text), lisp.routes, lean_records)
-  run = target_interpreter.run(program)
-  if run != source_interpreter.run(lisp.parse(text)) { return ["the runs differ"] }
-  var lines = List<Text>()
-  for line in listing.text(program, op_name).lines()[program.variants.size..] {
-    if line.starts_with(" ") or line.starts_with("}") {
-      edit last = lines[lines.size - 1]
-      last.add(if last.ends_with("\{") or line.trim().starts_with("}") { " " } else { "; " })
-      last.add(line.trim())
-    } else {
-      lines.push(line)
-    }
-  }
-
-  lines + ["gives {run.ending}"]
-}
+fn lean_code(text: Str) -> List<Text> { code(text, is_lean: true) }
 
 test "a helper that's only called is bound nowhere, and without the option it still is" {
   text = """
@@ -37,7 +11,7 @@ test "a helper that's only called is bound nowhere, and without the option it st
         (twice 5))
     """
 
-  expect code(text) == [
+  expect lean_code(text) == [
     "global rate.0",
     "fn scale#0[](x.1) = multiply(x.1, rate.0)",
     "fn twice#1[](x.3) = scale#0(scale#0[], scale#0(scale#0[], x.3))",
@@ -45,7 +19,7 @@ test "a helper that's only called is bound nowhere, and without the option it st
     "gives 45",
   ]
 
-  expect code(text, lean_records: false) == [
+  expect code(text) == [
     "fn scale#0[rate.0](x.1) = multiply(x.1, rate.0)",
     "fn twice#1[scale.2](x.3) = scale#0(scale.2, scale#0(scale.2, x.3))",
     `main = { let rate.0 = 3; let scale.2 = scale#0[rate.0]; let twice.4 = twice#1[scale.2]; `
@@ -55,7 +29,7 @@ test "a helper that's only called is bound nowhere, and without the option it st
 }
 
 test "a function with no helper to make has no block for that, and the source's block stays" {
-  expect code("""
+  expect lean_code("""
     (do (rec (even (n) (if n (odd (- n 1)) 1)) (odd (n) (if n (even (- n 1)) 0)))
         (even 4))
     """)
@@ -68,7 +42,7 @@ test "a function with no helper to make has no block for that, and the source's 
 }
 
 test "a body that's a block in the source stays one, whether or not it had helpers to make" {
-  expect code("""
+  expect lean_code("""
     (do (let f (fn () (do (let inner (fn () 1)) (inner))))
         (let g (fn () (do (f))))
         (g))
@@ -83,7 +57,7 @@ test "a body that's a block in the source stays one, whether or not it had helpe
 }
 
 test "a helper is bound only in the code that passes it" {
-  expect code("""
+  expect lean_code("""
     (do (let inc (fn (x) (+ x 1)))
         (let apply (fn (f) (f 1)))
         (let go (fn () (+ (apply inc) (inc 5))))
@@ -99,7 +73,7 @@ test "a helper is bound only in the code that passes it" {
 }
 
 test "a helper with fields is still bound, and its calls keep their callees" {
-  expect code("""
+  expect lean_code("""
     ((fn (k)
        (do (let add (fn (x) (+ x k)))
            (let neg (fn (x) (- 0 x)))
@@ -119,7 +93,7 @@ test "a helper with fields is still bound, and its calls keep their callees" {
 
 test "a dispatcher keeps its callee, and a spare helper keeps its tag, its case and its origin" {
   text = "(do (let a (fn () 1)) (let b (fn () 2)) (let spare (fn () 3)) (let f (if 0 a b)) (f))"
-  expect code(text) == [
+  expect lean_code(text) == [
     "dispatcher D0 = a#0 | b#1",
     "fn a#0[]() = 1",
     "fn b#1[]() = 2",
@@ -127,13 +101,13 @@ test "a dispatcher keeps its callee, and a spare helper keeps its tag, its case 
     "gives 2",
   ]
 
-  program = stored_functions.rewrite(lisp.parse(text), lisp.routes, lean_records: true)
+  program = rewritten(text, is_lean: true)
   expect program.origins[2].name == "spare"
   expect program.variants[program.functions[2].variant].cases.map(case => case.tag) == [2]
 }
 
 test "a second name for a helper is still a global, though its call doesn't read it" {
-  expect code("(do (let one (fn () 1)) (let same one) (let g (fn () (same))) (g))") == [
+  expect lean_code("(do (let one (fn () 1)) (let same one) (let g (fn () (same))) (g))") == [
     "global same.1: V0",
     "fn one#0[]() = 1",
     "fn g#1[]() = one#0(one#0[])",
@@ -143,7 +117,9 @@ test "a second name for a helper is still a global, though its call doesn't read
 }
 
 test "a record keeps a field that its function no longer reads" {
-  expect code("(do (let later (fn (p) (fn () (p 5)))) (let inc (fn (x) (+ x 1))) ((later inc)))")
+  expect lean_code(
+    "(do (let later (fn (p) (fn () (p 5)))) (let inc (fn (x) (+ x 1))) ((later inc)))"
+  )
     == [
       "fn later#0[](p.0) = #1[p.0]",
       "fn #1[p.0]() = inc#2(inc#2[], 5)",
@@ -155,8 +131,8 @@ test "a record keeps a field that its function no longer reads" {
 
 // The body of a function whose parameter f can only be one literal, and how the program ends.
 fn given_f(body: Str) -> Text {
-  lines = code("((fn (f c) {body}) (fn () 7) 0)")
-  outer = lines.first_where(line => line.starts_with("fn #0")) else return lines[0]
+  lines = lean_code("((fn (f c) {body}) (fn () 7) 0)")
+  outer = lines.first_where(line => line.starts_with("fn #0")) else panic("it is called")
   "{outer.trim_prefix("fn #0[](f.0, c.1) = ")} {lines[lines.size - 1]}"
 }
 
@@ -191,17 +167,18 @@ test "any other binding stays, read or not" {
 }
 
 test "a callee still binds its global" {
-  expect code("(do (let one (fn () 1)) ((do (let k one) (fn () ((print k))))))").last() == "gives 1"
+  expect lean_code("(do (let one (fn () 1)) ((do (let k one) (fn () ((print k))))))").last()
+    == "gives 1"
 }
 
 test "a callee that never ends still doesn't" {
-  expect code("(do (rec (spin (f) (if f (spin f) f))) ((spin (fn () 1))))").last()
+  expect lean_code("(do (rec (spin (f) (if f (spin f) f))) ((spin (fn () 1))))").last()
     == "gives out_of_calls"
 }
 
 test "a callee still stops at a bad condition" {
   (condition, listed, ending) = each(("(text)", "text", "bad_condition"), ("1", "1", "1"))
-  expect code("(do (let f (fn () 1)) (let c {condition}) ((if c f f)))") == [
+  expect lean_code("(do (let f (fn () 1)) (let c {condition}) ((if c f f)))") == [
     "fn f#0[]() = 1",
     "main = \{ let f.0 = f#0[]; let c.1 = {listed}; f#0((if c.1 then f.0 else f.0)) }",
     "gives {ending}",
@@ -209,7 +186,7 @@ test "a callee still stops at a bad condition" {
 }
 
 test "a function makes the helper that its callee's branch reads" {
-  expect code("(do (let f (fn () 1)) (let g (fn (c) ((if c f f)))) (g 0))") == [
+  expect lean_code("(do (let f (fn () 1)) (let g (fn (c) ((if c f f)))) (g 0))") == [
     "fn f#0[]() = 1",
     `fn g#1[](c.1) = { let f.0 = f#0[]; f#0((if c.1 then f.0 else f.0)) }`,
     `main = { g#1(g#1[], 0) }`,
@@ -218,11 +195,11 @@ test "a function makes the helper that its callee's branch reads" {
 }
 
 test "a variable gives way to the empty record even if a branch chose it, and so does a literal" {
-  expect code("(do (let f (fn () 1)) (let h (if 0 f f)) (h))") == [
+  expect lean_code("(do (let f (fn () 1)) (let h (if 0 f f)) (h))") == [
     "fn f#0[]() = 1",
     `main = { let f.0 = f#0[]; let h.1 = (if 0 then f.0 else f.0); f#0(f#0[]) }`,
     "gives 1",
   ]
 
-  expect code("((fn () 1))") == ["fn #0[]() = 1", "main = #0(#0[])", "gives 1"]
+  expect lean_code("((fn () 1))") == ["fn #0[]() = 1", "main = #0(#0[])", "gives 1"]
 }

@@ -2,33 +2,14 @@
 import ./generators/full_of_calls
 import ./generators/typed
 import ./support/lisp { Op }
+import ./support/rewriting { lean }
 import ./support/source_interpreter
 import ./support/target_interpreter
 import ./support/untrimmed
+import ./support/walk { bodies, parts }
 import ../passes/resolve
 import ../source
-import ../stored_functions
-import ../target { Call, Expr, Program, Statement, VariableId }
-
-fn value(statement: Statement<Op>) -> Expr<Op> {
-  match statement {
-    :bind(_, part) | :run(part) => part
-  }
-}
-
-// An expression, and all those inside it.
-pub fn parts(expr: Expr<Op>) -> List<Expr<Op>> {
-  children: List<Expr<Op>> = match expr {
-    :variable(_) => []
-    :record(_, fields) => fields.map(id => Expr<Op>.variable(id))
-    :primitive(_, arguments) => arguments
-    :call(call) => [call.record] + call.arguments
-    :branch(condition, yes, no) => [condition, yes, no]
-    :block(statements, last) => statements.map(value) + [last]
-  }
-
-  [expr] + children.flat_map(parts)
-}
+import ../target { Call, Expr, Program, Statement }
 
 // Applies a change to each expression, from the outside in.
 fn changed(expr: Expr<Op>, change: fn(Expr<Op>) -> Expr<Op>) -> Expr<Op> {
@@ -106,10 +87,6 @@ fn plain_program(tree: source.Expr<Op>) -> Program<Op> {
   after
 }
 
-fn lean(tree: source.Expr<Op>) -> Program<Op> {
-  stored_functions.rewrite(tree, lisp.routes, lean_records: true)
-}
-
 fn trees(seed: u64) -> List<source.Expr<Op>> { [typed.program(seed), full_of_calls.program(seed)] }
 
 test "the callees, bindings and blocks are as a plain reading gives, and nothing else changes" (
@@ -123,10 +100,6 @@ test "a program that's full of calls runs the same primitives and ends the same 
     tree = full_of_calls.program(seed +% u64(offset))
     expect target_interpreter.run(lean(tree)) == source_interpreter.run(tree)
   }
-}
-
-pub fn bodies(program: Program<Op>) -> List<Expr<Op>> {
-  [program.main] + program.functions.filter_map(function => function.body)
 }
 
 // Without this, a change to the generator could leave the tests above with little to compare.
