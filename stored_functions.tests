@@ -135,6 +135,19 @@ test "a refusal says what's wrong, and where" {
     == "expressions are nested more than 4096 deep"
 }
 
+test "a name's mistake is found before a route's, and a route's in main before one in a body" {
+  is_lean = each(false, true)
+  expect rewritten("(do (print) x)", is_lean) fails Invalid {
+    problem: :unbound_variable("x"),
+    inside: none,
+  }
+
+  expect rewritten("(do (fn () (print)) (set.a 0))", is_lean) fails Invalid {
+    problem: :missing_argument(1),
+    inside: none,
+  }
+}
+
 fn variant_tags(text: Str) -> Text {
   "{rewritten(text).variants.map(variant => variant.cases.map(case => case.tag))}"
 }

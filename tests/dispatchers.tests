@@ -2,7 +2,7 @@
 import ./generators/mixed
 import ./generators/typed
 import ./support/lisp { Op }
-import ./support/rewriting { rewritten }
+import ./support/rewriting { ending, rewritten }
 import ./support/target_interpreter
 import ./support/walk { bodies, parts }
 import ../stored_functions
@@ -80,6 +80,28 @@ test "passing it a record joins those variants" {
   expect program.variants[1].cases.map(case => case.tag) == [2, 3, 4]
   expect parameter_type(program, program.dispatchers[0], 0) == 1
   expect target_interpreter.run(program).ending == "0"
+}
+
+test "main's dispatchers are numbered before those of a body, even one that's written first" {
+  text = """
+    (do (let a (fn () 1)) (let b (fn () 2)) (let c (fn () 3))
+        (let go (fn () ((if 1 a b))))
+        (+ (go) ((if 1 b c))))
+    """
+
+  is_lean = each(false, true)
+  program = rewritten(text, is_lean)
+  expect program.dispatchers == [Dispatcher { cases: [1, 2] }, Dispatcher { cases: [0, 1] }]
+  expect dispatchers_called(program.main) == [0]
+  expect program.functions[3].body.map(dispatchers_called) == [1]
+  expect ending(text, is_lean) == "3"
+}
+
+fn dispatchers_called(code: Expr<Op>) -> List<target.DispatcherId> {
+  parts(code).filter_map(expr => {
+    :call(call) = expr else return none
+    if call.target is :dispatcher(id) { id } else { none }
+  })
 }
 
 fn programs(seed: u64, is_lean: Bool) -> List<Program<Op>> {
