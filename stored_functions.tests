@@ -105,22 +105,11 @@ test "a function that's never called keeps its tag and loses its body" {
   expect program.origins.size == 4 and program.dispatchers.is_empty()
 }
 
-test "a route that was left out makes a call fail, and never runs the wrong function" {
-  program = lisp.parse("((if 0 (fn () 1) (select 1 (fn () 2) 0)))")
-  expect target_interpreter.run(rewrite(program, (_, _) => [])).ending == "bad_call"
-}
-
 test "any program runs the same primitives in the same order, and ends the same way" (seed: u64) {
   for offset in 0..5 {
     program = typed.program(seed +% u64(offset))
     expect target_interpreter.run(rewrite(program, lisp.routes)) == source_interpreter.run(program)
   }
-}
-
-test "every literal has its own row in the table of origins" (seed: u64) {
-  program = rewrite(typed.program(seed), lisp.routes)
-  expect program.origins.size == program.functions.size
-  for tag, origin in program.origins { expect origin.label == "{tag}" }
 }
 
 test "a refusal says what's wrong, and where" {

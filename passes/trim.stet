@@ -163,21 +163,15 @@ fn is_needed<P: Owned>(statement: Statement<P>, reads: Set<VariableId>) -> Bool 
 }
 
 // The tag whose empty record can stand in for a call's callee. A call with a check needs the real
-// value, to know whether to fail.
+// value, to know whether to fail. And only a variable or a record can be left out, since a
+// primitive may have an effect, a call may fail or never end, a branch may fail, and a block may
+// bind a global.
 fn empty_callee<P: Owned>(call: Call<P>, has_fields: [Bool]) -> Tag? {
   claim result == new_callee(call, has_fields)
 
   :direct(tag) = call.target else return none
-  if has_fields[tag] or call.needs_check or not is_inert(call.record) { none } else { tag }
-}
-
-// Whether nothing but its value is lost by leaving an expression out. Any primitive may have an
-// effect, a call may fail or never end, a branch may fail, and a block may bind a global.
-fn is_inert<P: Owned>(expr: Expr<P>) -> Bool {
-  match expr {
-    :variable(_) | :record(_, _) => true
-    :primitive(_, _) | :call(_) | :branch(_, _, _) | :block(_, _) => false
-  }
+  if has_fields[tag] or call.needs_check { return none }
+  if call.record is :variable(_) | :record(_, _) { tag } else { none }
 }
 
 // The claims above are written in terms of these definitions.

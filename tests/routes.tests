@@ -36,6 +36,11 @@ test "with that route, the call goes to a dispatcher of both functions" {
   expect target_interpreter.run(program).ending == "2"
 }
 
+test "with no routes, a call's check refuses a function that came through a primitive" {
+  tree = lisp.parse("((if 0 (fn () 1) (select 1 (fn () 2) 0)))")
+  expect target_interpreter.run(stored_functions.rewrite(tree, (_, _) => [])).ending == "bad_call"
+}
+
 // Leaves out a third of the routes, and says how the run compares with the source's.
 fn with_some_routes(seed: u64, is_lean: Bool) -> Text {
   tree = typed.program(seed)
