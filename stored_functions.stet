@@ -10,7 +10,7 @@ import ./passes/consistency
 import ./passes/emit
 import ./passes/flow
 import ./passes/found { Found }
-import ./passes/group
+import ./passes/partition
 import ./passes/lean
 import ./passes/plan
 import ./passes/promises
@@ -79,7 +79,7 @@ pub fn rewrite<P: Owned + Copy>(
       } else {
         identical(result, emitted)
       })
-      and promises.has_fields(result, lean_records)
+      and promises.lists_fields(result, lean_records)
   }
 
   var resolved = resolve.resolve(program, lean_records)
@@ -87,9 +87,9 @@ pub fn rewrite<P: Owned + Copy>(
   traced = trace.trace(resolved, routes)
   solution = flow.solve(traced.graph)
   plans = plan.plan(traced.graph, solution)
-  groups = group.group(solution.values, traced.places, resolved.functions.size)
+  partitioned = partition.partition(solution.values, traced.places, resolved.functions.size)
   found = Found { traced, solution }
-  var rewritten = emit.emit(resolved, found, plans, groups, lean_records)
+  var rewritten = emit.emit(resolved, found, plans, partitioned, lean_records)
   proof consistency.follows_from_promises(rewritten, resolved, found, routes)
   proof consistency.follows_from_layout(rewritten, lean_records)
   proof signatures.follows_from_promises(rewritten, resolved, found, routes)

@@ -54,7 +54,7 @@ proof fn compiles<P: Owned>(
 
 // The layout was made from the functions' captures, which are the cases' fields.
 pub proof fn follows_from_layout<P: Owned>(program: Program<P>, is_lean: Bool) {
-  require promises.lists_cases(program), promises.has_fields(program, is_lean)
+  require promises.lists_cases(program), promises.lists_fields(program, is_lean)
   require layout.is_laid_out(
     program.boxed, program.order, program.functions, program.variables, program.variants.size,
   )
@@ -85,7 +85,7 @@ proof fn is_sized_by_captures<P: Owned>(
   id: VariantId,
   earlier: [VariantId],
 ) {
-  require promises.lists_cases(program), promises.has_fields(program, is_lean)
+  require promises.lists_cases(program), promises.lists_fields(program, is_lean)
   require layout.marks_all(program.boxed, program.functions), id < program.variants.size
   claim is_sized(program, id, earlier)
     == layout.has_parts(program.boxed, program.functions, program.variables, id, earlier)

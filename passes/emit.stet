@@ -2,7 +2,7 @@
 // its target.
 import ./flow
 import ./found { Found }
-import ./group { Groups }
+import ./partition { Partition }
 import ./layout
 import ./plan { Plans }
 import ./promises { Context }
@@ -15,7 +15,7 @@ pub fn emit<P: Owned + Copy>(
   program: resolve.Program<P>,
   found: Found,
   plans: Plans,
-  groups: Groups,
+  partitioned: Partition,
   is_lean: Bool,
 ) -> Program<P> {
   claim if plan.is_complete(plans, found.traced.graph, found.solution) {
@@ -23,9 +23,9 @@ pub fn emit<P: Owned + Copy>(
   }
 
   claim if found.traced.lists_places()
-      and groups.variants.size == program.functions.size
-      and group.is_grouping(groups, found.solution.values, found.traced.places) {
-    promises.has_variants(result, found) and promises.has_fields(result, is_lean)
+      and partitioned.variants.size == program.functions.size
+      and partition.fits_places(partitioned, found.solution.values, found.traced.places) {
+    promises.has_variants(result, found) and promises.lists_fields(result, is_lean)
   }
 
   claim layout.is_laid_out(
@@ -33,22 +33,22 @@ pub fn emit<P: Owned + Copy>(
   )
 
   traced = found.traced
-  emitter = Emitter { functions: program.functions, found, plans, groups }
+  emitter = Emitter { functions: program.functions, found, plans, partitioned }
   variables = List.filled_by(program.names.size, id => Variable {
     name: program.names[id],
-    variant: groups.held[traced.variables[id]],
+    variant: partitioned.held[traced.variables[id]],
   })
 
   functions = List.filled_by(program.functions.size, tag => emitter.function(tag))
-  laid_out = layout.lay_out(functions, variables, groups.members.size)
+  laid_out = layout.lay_out(functions, variables, partitioned.tags.size)
   Program {
     main: emitter.expression(program.main),
-    returns: groups.held[traced.output],
-    stores: store_variants(traced.stores, groups),
+    returns: partitioned.held[traced.output],
+    stores: store_variants(traced.stores, partitioned),
     functions,
     origins: program.functions.map(function => function.origin),
     dispatchers: plans.dispatchers.keys(),
-    variants: groups.members.map(tags => emitter.variant(tags, variables, is_lean)),
+    variants: partitioned.tags.map(tags => emitter.variant(tags, variables, is_lean)),
     variables,
     globals: program.globals,
     boxed: laid_out.boxed,
@@ -56,9 +56,12 @@ pub fn emit<P: Owned + Copy>(
   }
 }
 
-fn store_variants(stores: Map<Text, flow.Node>, groups: Groups) -> Map<Text, target.VariantId> {
+fn store_variants(
+  stores: Map<Text, flow.Node>,
+  partitioned: Partition,
+) -> Map<Text, target.VariantId> {
   claim every name, node in stores {
-    node < groups.held.size and result.get(name) == groups.held[node]
+    node < partitioned.held.size and result.get(name) == partitioned.held[node]
   }
 
   claim every name, _ in result { stores.has(name) }
@@ -69,11 +72,11 @@ fn store_variants(stores: Map<Text, flow.Node>, groups: Groups) -> Map<Text, tar
       if _rest.has(done) {
         not variants.has(done)
       } else {
-        at < groups.held.size and variants.get(done) == groups.held[at]
+        at < partitioned.held.size and variants.get(done) == partitioned.held[at]
       }
     }
 
-    if groups.held[node] is some(variant) { variants[name] = variant }
+    if partitioned.held[node] is some(variant) { variants[name] = variant }
   }
 
   variants
@@ -83,7 +86,7 @@ type Emitter<P: Owned> {
   functions: [resolve.Function<P>],
   found: read Found,
   plans: read Plans,
-  groups: read Groups,
+  partitioned: read Partition,
 }
 
 fn Emitter.variant(self, tags: [Tag], variables: [Variable], is_lean: Bool) -> Variant {
@@ -137,10 +140,10 @@ fn Emitter.function<P: Owned + Copy>(self, tag: Tag) -> Function<P> {
   function = @functions[tag]
   body = function.body else panic("a resolved function has a body")
   Function {
-    variant: @groups.variants[tag],
+    variant: @partitioned.variants[tag],
     captures: function.captures,
     parameters: function.parameters,
-    returns: @groups.held[@found.traced.graph.functions[tag].output],
+    returns: @partitioned.held[@found.traced.graph.functions[tag].output],
     body: if @found.solution.is_called[tag] { @expression(body) } else { none },
   }
 }

@@ -1,7 +1,7 @@
 // What `rewrite` claims of the program that it returns. Only claims use these definitions.
 import ./flow { Node, Value }
 import ./found { Found }
-import ./group
+import ./partition
 import ./resolve
 import ../source { Route }
 import ../target {
@@ -119,7 +119,7 @@ pub spec fn has_variants<P: Owned>(program: Program<P>, found: Found) -> Bool {
   lists_cases(program)
     and types_places(program, variants, found)
     and (every node in found.traced.places { has_one_variant(node, variants, found) })
-    and group.is_finest(variants, found.solution.values, found.traced.places)
+    and partition.is_finest(variants, found.solution.values, found.traced.places)
 }
 
 // Whether each tag has one case in its function's variant and none in another, and none is empty.
@@ -134,7 +134,7 @@ pub spec fn lists_cases<P: Owned>(program: Program<P>) -> Bool {
 }
 
 // Whether each case's fields are its function's captures.
-pub spec fn has_fields<P: Owned>(program: Program<P>, is_lean: Bool) -> Bool {
+pub spec fn lists_fields<P: Owned>(program: Program<P>, is_lean: Bool) -> Bool {
   every variant in program.variants {
     every case in variant.cases {
       program.functions.get(case.tag) is some(function)

@@ -1,4 +1,4 @@
-// The second pass. It describes a program as a flow graph.
+// Describes a program as a flow graph.
 //
 // An expression whose values are exactly another's shares that one's node, and so do choices among
 // the same things. That loses nothing, and it means that a thousand calls of what's in one store

@@ -3,7 +3,7 @@ import ./lisp { Op }
 import ../../passes/emit
 import ../../passes/flow
 import ../../passes/found { Found }
-import ../../passes/group
+import ../../passes/partition
 import ../../passes/lean
 import ../../passes/plan
 import ../../passes/resolve
@@ -17,6 +17,6 @@ pub fn rewrite(tree: source.Expr<Op>) -> target.Program<Op> {
   traced = trace.trace(resolved, lisp.routes)
   solution = flow.solve(traced.graph)
   plans = plan.plan(traced.graph, solution)
-  groups = group.group(solution.values, traced.places, resolved.functions.size)
-  emit.emit(resolved, Found { traced, solution }, plans, groups, is_lean: true)
+  partitioned = partition.partition(solution.values, traced.places, resolved.functions.size)
+  emit.emit(resolved, Found { traced, solution }, plans, partitioned, is_lean: true)
 }

@@ -4,18 +4,18 @@ import graph { UnionFind }
 import ./flow { Node, Value }
 import ../target { Tag, VariantId }
 
-pub data Groups {
+pub data Partition {
   // By variant, in the order of their first tags.
-  members: List<List<Tag>> = [],
+  tags: List<List<Tag>> = [],
   // By tag.
   variants: List<VariantId> = [],
   // By node. It's none where no function can arrive, and for a node that isn't a place.
   held: List<VariantId?> = [],
 }
 
-pub fn group(values: [Set<Value>], places: [Node], tag_count: Size) -> Groups {
+pub fn partition(values: [Set<Value>], places: [Node], tag_count: Size) -> Partition {
   claim result.variants.size == tag_count and result.held.size == values.size
-  claim is_grouping(result, values, places)
+  claim fits_places(result, values, places)
 
   var together = UnionFind.new(), first_tags = List<Tag?>.filled(values.size, none)
   for at, node in places {
@@ -28,15 +28,15 @@ pub fn group(values: [Set<Value>], places: [Node], tag_count: Size) -> Groups {
     }
 
     invariant every other: List<VariantId> {
-      if keeps_together(other, values, places) { is_finer(together, other) }
+      if keeps_places_together(other, values, places) { is_finer(together, other) }
     }
 
     first_tags[node] = merge(edit together, values[node])
   }
 
-  var groups = number(together.labels(tag_count))
-  groups.held = first_tags.map(first => first.map(tag => groups.variants[tag]))
-  groups
+  var partitioned = number(together.labels(tag_count))
+  partitioned.held = first_tags.map(first => first.map(tag => partitioned.variants[tag]))
+  partitioned
 }
 
 // Puts all the tags that arrive in one set, and returns the first of them.
@@ -45,7 +45,7 @@ fn merge(edit together: UnionFind, arrivals: Set<Value>) -> Tag? {
   claim if result is some(tag) { arrivals.has(:function(tag)) }
   claim stays_together(old together, together)
   claim every other: List<VariantId> {
-    if is_finer(old together, other) and has_one_variant(other, arrivals) {
+    if is_finer(old together, other) and keeps_arrivals_together(other, arrivals) {
       is_finer(together, other)
     }
   }
@@ -66,7 +66,7 @@ fn merge(edit together: UnionFind, arrivals: Set<Value>) -> Tag? {
 }
 
 // Makes a variant for each different label.
-fn number(labels: [Size]) -> Groups {
+fn number(labels: [Size]) -> Partition {
   claim result.variants.size == labels.size and is_partition(result)
   claim every a, first in labels {
     every b, second in labels {
@@ -74,48 +74,49 @@ fn number(labels: [Size]) -> Groups {
     }
   }
 
-  var groups = Groups {}, by_label = Map<Size, VariantId>()
+  var partitioned = Partition {}, by_label = Map<Size, VariantId>()
   for tag, label in labels {
-    invariant groups.variants.size == tag and is_partition(groups)
-    invariant every done in 0..tag { by_label.get(labels[done]) == groups.variants[done] }
+    invariant partitioned.variants.size == tag and is_partition(partitioned)
+    invariant every done in 0..tag { by_label.get(labels[done]) == partitioned.variants[done] }
     invariant every a, first in by_label {
-      first < groups.members.size and every b, second in by_label { a == b or first != second }
+      first < partitioned.tags.size and every b, second in by_label { a == b or first != second }
     }
 
-    variant = by_label.get_or_insert(label, groups.members.size)
-    if variant == groups.members.size { groups.members.push([]) }
-    groups.members[variant].push(tag)
-    groups.variants.push(variant)
+    variant = by_label.get_or_insert(label, partitioned.tags.size)
+    if variant == partitioned.tags.size { partitioned.tags.push([]) }
+    partitioned.tags[variant].push(tag)
+    partitioned.variants.push(variant)
   }
 
-  groups
+  partitioned
 }
 
-pub spec fn is_grouping(groups: Groups, values: [Set<Value>], places: [Node]) -> Bool {
-  is_partition(groups)
-    and (every node in places { is_held(groups, values, node) })
-    and is_finest(groups.variants, values, places)
+// Whether each place has the variant of the tags that reach it, and no variant could be split.
+pub spec fn fits_places(partitioned: Partition, values: [Set<Value>], places: [Node]) -> Bool {
+  is_partition(partitioned)
+    and (every node in places { is_held(partitioned, values, node) })
+    and is_finest(partitioned.variants, values, places)
 }
 
 // Whether each tag is listed once in its own variant and in no other, and no variant is empty.
-spec fn is_partition(groups: Groups) -> Bool {
-  (every variant in groups.variants { variant < groups.members.size })
-    and every variant, tags in groups.members {
+spec fn is_partition(partitioned: Partition) -> Bool {
+  (every variant in partitioned.variants { variant < partitioned.tags.size })
+    and every variant, tags in partitioned.tags {
       tags.size > 0 and every tag: Tag {
-        tags.count_of(tag) == if groups.variants.get(tag) == variant { 1 } else { 0 }
+        tags.count_of(tag) == if partitioned.variants.get(tag) == variant { 1 } else { 0 }
       }
     }
 }
 
 // Whether a node has the variant of each tag that reaches it, and has none if no tag does.
-spec fn is_held(groups: Groups, values: [Set<Value>], node: Node) -> Bool {
-  node < groups.held.size
-    and (every tag, variant in groups.variants {
-      if flow.holds(values, node, :function(tag)) { groups.held[node] == variant }
+spec fn is_held(partitioned: Partition, values: [Set<Value>], node: Node) -> Bool {
+  node < partitioned.held.size
+    and (every tag, variant in partitioned.variants {
+      if flow.holds(values, node, :function(tag)) { partitioned.held[node] == variant }
     })
-    and if groups.held[node] is not none {
+    and if partitioned.held[node] is not none {
       any tag: Tag {
-        tag < groups.variants.size and flow.holds(values, node, :function(tag))
+        tag < partitioned.variants.size and flow.holds(values, node, :function(tag))
       }
     }
 }
@@ -124,7 +125,7 @@ spec fn is_held(groups: Groups, values: [Set<Value>], node: Node) -> Bool {
 // each place just one.
 pub spec fn is_finest(variants: [VariantId], values: [Set<Value>], places: [Node]) -> Bool {
   every other: List<VariantId> {
-    if keeps_together(other, values, places) {
+    if keeps_places_together(other, values, places) {
       every a, first in variants {
         every b, second in variants {
           if first == second { other.get(a) == other.get(b) }
@@ -134,13 +135,13 @@ pub spec fn is_finest(variants: [VariantId], values: [Set<Value>], places: [Node
   }
 }
 
-spec fn keeps_together(variants: [VariantId], values: [Set<Value>], places: [Node]) -> Bool {
+spec fn keeps_places_together(variants: [VariantId], values: [Set<Value>], places: [Node]) -> Bool {
   every node in places {
-    node < values.size and has_one_variant(variants, values[node])
+    node < values.size and keeps_arrivals_together(variants, values[node])
   }
 }
 
-spec fn has_one_variant(variants: [VariantId], arrivals: Set<Value>) -> Bool {
+spec fn keeps_arrivals_together(variants: [VariantId], arrivals: Set<Value>) -> Bool {
   every a: Tag {
     every b: Tag {
       if arrivals.has(:function(a)) and arrivals.has(:function(b)) {
