@@ -6,16 +6,16 @@
 
 pub module
 
-import ./passes/consistency
+import ./passes/claims/consistency
 import ./passes/emit
 import ./passes/flow
 import ./passes/found { Found }
 import ./passes/partition
 import ./passes/lean
 import ./passes/plan
-import ./passes/promises
+import ./passes/claims/promises
 import ./passes/resolve
-import ./passes/signatures
+import ./passes/claims/signatures
 import ./passes/trace
 import ./passes/trim
 import ./source { Invalid, Route }

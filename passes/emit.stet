@@ -5,7 +5,7 @@ import ./found { Found }
 import ./partition { Partition }
 import ./layout
 import ./plan { Plans }
-import ./promises { Context }
+import ./claims/promises { Context }
 import ./resolve
 import ../target {
   Call, Case, Expr, Function, Program, Statement, Tag, Variable, VariableId, Variant,

@@ -3,7 +3,7 @@
 // and to the call's output. So a function that's never called sends nothing anywhere.
 import ../target { Tag }
 
-part flow_proof
+part claims/flow_proof
 
 // A place that values can reach, such as a parameter.
 pub type Node = Size

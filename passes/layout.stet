@@ -2,7 +2,7 @@
 import graph { Graph }
 import ../target { Function, Variable, VariantId }
 
-part layout_proof
+part claims/layout_proof
 
 // These are as in target.Program.
 pub data Layout { boxed: List<List<Bool>>, order: List<VariantId> }

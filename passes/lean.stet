@@ -7,7 +7,7 @@
 import ./resolve { Function, Program, Role, Statement }
 import ../target { Tag, VariableId }
 
-part lean_proof
+part claims/lean_proof
 
 pub fn make_records<P: Owned>(edit program: Program<P>) {
   claim is_lean_form(program, old program)

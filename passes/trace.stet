@@ -9,7 +9,7 @@ import ./resolve { Expr, Site }
 import ../source { Invalid, Route }
 import ../target { Tag, VariableId }
 
-part trace_proof
+part claims/trace_proof
 
 // The graph, and the node for each part of the program.
 pub data Traced {

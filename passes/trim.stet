@@ -6,7 +6,7 @@ import ./lean
 import ./resolve
 import ../target { Call, Expr, Function, Program, Statement, Tag, VariableId }
 
-part trim_proof
+part claims/trim_proof
 
 pub fn trim<P: Owned>(edit program: Program<P>, resolved: resolve.Program<P>) {
   claim is_trimmed(program, old program, resolved)

@@ -1,12 +1,12 @@
 // What a backend takes for granted about a rewritten program. This looks at that program alone, and
 // knows nothing of how it was made.
-import ./found { Found }
-import ./layout
+import ../found { Found }
+import ../layout
 import ./promises { Context }
-import ./resolve
-import ./trim
-import ../source { Route }
-import ../target { Call, Expr, Program, VariableId, VariantId }
+import ../resolve
+import ../trim
+import ../../source { Route }
+import ../../target { Call, Expr, Program, VariableId, VariantId }
 
 part consistency_proof
 

@@ -1,10 +1,10 @@
 // What `rewrite` claims of the program that it returns. Only claims use these definitions.
-import ./flow { Node, Value }
-import ./found { Found }
-import ./partition
-import ./resolve
-import ../source { Route }
-import ../target {
+import ../flow { Node, Value }
+import ../found { Found }
+import ../partition
+import ../resolve
+import ../../source { Route }
+import ../../target {
   Call, Dispatcher, Expr, Program, Statement, Tag, Target, Variable, VariableId, VariantId,
 }
 

@@ -1,11 +1,11 @@
 // Why a backend can give each dispatcher one signature. Only claims use these definitions.
-import ./flow
-import ./found { Found }
+import ../flow
+import ../found { Found }
 import ./promises { Context }
-import ./resolve
-import ./trim
-import ../source { Route }
-import ../target { Call, Expr, Program, Tag, VariableId, VariantId }
+import ../resolve
+import ../trim
+import ../../source { Route }
+import ../../target { Call, Expr, Program, Tag, VariableId, VariantId }
 
 part signatures_proof
 
