@@ -15,6 +15,7 @@ import ./passes/lean
 import ./passes/plan
 import ./passes/claims/promises
 import ./passes/resolve
+import ./passes/claims/result_proof
 import ./passes/claims/signatures
 import ./passes/trace
 import ./passes/trim
@@ -90,14 +91,12 @@ pub fn rewrite<P: Owned + Copy>(
   partitioned = partition.partition(solution.values, traced.places, resolved.functions.size)
   found = Found { traced, solution }
   var rewritten = emit.emit(resolved, found, plans, partitioned, lean_records)
-  proof consistency.follows_from_promises(rewritten, resolved, found, routes)
+  proof result_proof.follows_from_promises(rewritten, resolved, found, routes)
   proof consistency.follows_from_layout(rewritten, lean_records)
-  proof signatures.follows_from_promises(rewritten, resolved, found, routes)
   if lean_records {
     spec untrimmed = rewritten
     trim.trim(edit rewritten, resolved)
-    proof consistency.survives_trimming(rewritten, untrimmed, resolved)
-    proof signatures.survives_trimming(rewritten, untrimmed, resolved, routes)
+    proof result_proof.survives_trimming(rewritten, untrimmed, resolved, routes)
   }
 
   rewritten

@@ -182,13 +182,18 @@ pub spec fn is_trimmed<P: Owned>(
   before: Program<P>,
   resolved: resolve.Program<P>,
 ) -> Bool {
-  has_fields = before.functions.map(function => function.captures.size > 0)
+  has_fields = which_have_fields(before)
   identical(after, Program { ..before, main: after.main, functions: after.functions })
     and is_code(after.main, before.main, has_fields)
     and after.functions.size == before.functions.size
     and every tag, function in before.functions {
       is_function(after.functions[tag], function, has_fields, has_helper_block(resolved, tag))
     }
+}
+
+// By tag.
+pub spec fn which_have_fields<P: Owned>(program: Program<P>) -> [Bool] {
+  program.functions.map(function => function.captures.size > 0)
 }
 
 spec fn has_helper_block<P: Owned>(resolved: resolve.Program<P>, tag: Int) -> Bool {

@@ -1,12 +1,8 @@
 // What a backend takes for granted about a rewritten program. This looks at that program alone, and
 // knows nothing of how it was made.
-import ../found { Found }
 import ../layout
-import ./promises { Context }
-import ../resolve
-import ../trim
-import ../../source { Route }
-import ../../target { Call, Expr, Program, VariableId, VariantId }
+import ./promises
+import ../../target { Call, Expr, Program, VariantId }
 
 part consistency_proof
 
@@ -17,7 +13,7 @@ pub spec fn is_consistent<P: Owned>(program: Program<P>) -> Bool {
 }
 
 // Whether each record has its function's captures, and each call can enter any of its targets.
-spec fn can_compile<P: Owned>(program: Program<P>, expr: Expr<P>) -> Bool {
+pub spec fn can_compile<P: Owned>(program: Program<P>, expr: Expr<P>) -> Bool {
   match expr {
     :variable(_) => true
     :primitive(_, arguments) => every argument in arguments { can_compile(program, argument) }

@@ -1,4 +1,4 @@
-// What `rewrite` claims of the program that it returns. Only claims use these definitions.
+// What `rewrite` claims of the program that it returns.
 import ../flow { Node, Value }
 import ../found { Found }
 import ../partition

@@ -1,7 +1,8 @@
-// Why a backend can give each dispatcher one signature. Only claims use these definitions.
+// Why a backend can give each dispatcher one signature.
 import ../flow
 import ../found { Found }
 import ./promises { Context }
+import ./result_proof { has_same_tables, has_tables, variants }
 import ../resolve
 import ../trim
 import ../../source { Route }
@@ -16,7 +17,7 @@ pub spec fn calls_agree<P: Owned>(program: Program<P>, routes: fn(P, Size) -> Li
   }
 }
 
-spec fn all_agree<P: Owned>(
+pub spec fn all_agree<P: Owned>(
   program: Program<P>,
   expr: Expr<P>,
   routes: fn(P, Size) -> List<Route>,
