@@ -11,7 +11,7 @@ import ./passes/emit
 import ./passes/flow
 import ./passes/found { Found }
 import ./passes/partition
-import ./passes/lean
+import ./passes/capture
 import ./passes/plan
 import ./passes/claims/promises
 import ./passes/resolve
@@ -66,37 +66,35 @@ pub fn rewrite<P: Owned + Copy>(
   // The analysis misses nothing in the resolved program, and the result does just what it found.
   // Only with lean records is it then trimmed.
   claim if succeeds {
-    last resolve.resolve<P>(given, is_lean) returned before
+    last resolve.resolve<P>(given) returned before
       and identical(given, program)
-      and is_lean == lean_records
       and last trace.trace<P>(input, _) returned graphed
-      and (if lean_records { lean.is_lean_form(input, before) } else { identical(input, before) })
+      and capture.is_captured(input, before, lean_records)
       and last flow.solve(graph) returned solved
       and identical(graph, graphed.graph)
       and last emit.emit<P>(_, _, _, _, _) returned emitted
       and promises.are_kept(emitted, input, Found { traced: graphed, solution: solved }, routes)
       and (if lean_records {
-        trim.is_trimmed(result, emitted, input)
+        trim.is_trimmed(result, emitted, input.has_helper_block)
       } else {
         identical(result, emitted)
       })
       and promises.lists_fields(result, lean_records)
   }
 
-  var resolved = resolve.resolve(program, lean_records)
-  if lean_records { lean.make_records(edit resolved) }
-  traced = trace.trace(resolved, routes)
+  captured = capture.capture(resolve.resolve(program), lean_records)
+  traced = trace.trace(captured, routes)
   solution = flow.solve(traced.graph)
   plans = plan.plan(traced.graph, solution)
-  partitioned = partition.partition(solution.values, traced.places, resolved.functions.size)
+  partitioned = partition.partition(solution.values, traced.places, captured.functions.size)
   found = Found { traced, solution }
-  var rewritten = emit.emit(resolved, found, plans, partitioned, lean_records)
-  proof result_proof.follows_from_promises(rewritten, resolved, found, routes)
+  var rewritten = emit.emit(captured, found, plans, partitioned, lean_records)
+  proof result_proof.follows_from_promises(rewritten, captured, found, routes)
   proof consistency.follows_from_layout(rewritten, lean_records)
   if lean_records {
     spec untrimmed = rewritten
-    trim.trim(edit rewritten, resolved)
-    proof result_proof.survives_trimming(rewritten, untrimmed, resolved, routes)
+    trim.trim(edit rewritten, captured.has_helper_block)
+    proof result_proof.survives_trimming(rewritten, untrimmed, captured.has_helper_block, routes)
   }
 
   rewritten

@@ -1,5 +1,6 @@
 // The pass that writes the result. It puts a record in place of each literal, and gives each call
 // its target.
+import ./capture
 import ./flow
 import ./found { Found }
 import ./partition { Partition }
@@ -12,7 +13,7 @@ import ../target {
 }
 
 pub fn emit<P: Owned + Copy>(
-  program: resolve.Program<P>,
+  program: capture.Program<P>,
   found: Found,
   plans: Plans,
   partitioned: Partition,
@@ -83,7 +84,7 @@ fn store_variants(
 }
 
 type Emitter<P: Owned> {
-  functions: [resolve.Function<P>],
+  functions: [capture.Function<P>],
   found: read Found,
   plans: read Plans,
   partitioned: read Partition,
@@ -138,13 +139,12 @@ fn Emitter.function<P: Owned + Copy>(self, tag: Tag) -> Function<P> {
   claim if @is_planned() { @context().is_function(result, tag) }
 
   function = @functions[tag]
-  body = function.body else panic("a resolved function has a body")
   Function {
     variant: @partitioned.variants[tag],
     captures: function.captures,
     parameters: function.parameters,
     returns: @partitioned.held[@found.traced.graph.functions[tag].output],
-    body: if @found.solution.is_called[tag] { @expression(body) } else { none },
+    body: if @found.solution.is_called[tag] { @expression(function.body) } else { none },
   }
 }
 

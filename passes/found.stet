@@ -1,7 +1,8 @@
 // What the analysis found, and the rules by which values move through a program. These are the
 // textbook rules of 0-CFA, stated on the tree and not on the graph.
+import ./capture
 import ./flow { Node, Solution, Value }
-import ./resolve { Expr, Program, Site }
+import ./resolve { Expr, Site }
 import ../source { Route }
 import ./trace { Traced }
 import ../target { Tag, VariableId }
@@ -15,7 +16,7 @@ pub spec fn Found.is_solved(self) -> Bool {
 // Whether nothing was missed in main, or in any function that's called.
 pub spec fn Found.follows_program<P: Owned>(
   self,
-  program: Program<P>,
+  program: capture.Program<P>,
   routes: fn(P, Size) -> List<Route>,
 ) -> Bool {
   @gives(program.main, @traced.output, routes)
@@ -26,14 +27,13 @@ pub spec fn Found.follows_program<P: Owned>(
 pub spec fn Found.follows_function<P: Owned>(
   self,
   tag: Tag,
-  function: resolve.Function<P>,
+  function: capture.Function<P>,
   routes: fn(P, Size) -> List<Route>,
 ) -> Bool {
   nodes = @traced.graph.functions.get(tag) else return false
-  body = function.body else return false
   nodes.parameters.size == function.parameters.size
     and (every i, id in function.parameters { @traced.variables.get(id) == nodes.parameters[i] })
-    and if @is_called(tag) { @gives(body, nodes.output, routes) }
+    and if @is_called(tag) { @gives(function.body, nodes.output, routes) }
 }
 
 // Whether nothing was missed in an expression, and a node has all that it may give.

@@ -1,10 +1,12 @@
+import ./capture
 import ./resolve
 import ./trace
 import ../tests/support/lisp
 
 // Each call's target, with a question mark if it needs a check, and then each dispatcher's cases.
 fn planned(text: Str) -> Text {
-  traced = trace.trace(resolve.resolve(lisp.parse(text)), lisp.routes)
+  program = capture.capture(resolve.resolve(lisp.parse(text)), is_lean: false)
+  traced = trace.trace(program, lisp.routes)
   plans = plan(traced.graph, flow.solve(traced.graph))
   calls = traced.sites.keys().sorted().map(site => {
     chosen = plans.calls[traced.sites[site]]

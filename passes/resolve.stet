@@ -1,10 +1,5 @@
-// The first pass. It numbers the variables and the literals, lifts each literal out of the tree,
-// and finds what it captures.
-//
-// A record can't hold itself, so the functions of a recursive group don't capture each other. Each
-// one begins by making new records for those that it mentions, and captures what those need.
-//
-// For lean records it only lists what each literal mentions, and leaves the rest to lean.stet.
+// Numbers the variables and the literals, lifts each literal out of the tree, and lists the outer
+// variables that it mentions. A recursive group becomes plain bindings.
 import ../source { Invalid, Problem, max_nesting }
 import ../target { Origin, Tag, VariableId }
 
@@ -23,10 +18,11 @@ pub type Statement<P: Owned> = bind(VariableId, Expr<P>) | run(Expr<P>)
 
 pub data Function<P: Owned> {
   origin: Origin,
-  // In rising order.
-  captures: List<VariableId> = [],
-  // For lean records, the outer variables that its own code names, outside any inner literal.
+  // The outer variables that its own code names, outside any inner literal.
   mentions: Set<VariableId> = Set(),
+  // The members of its own recursive group that it names, even in an inner literal. It may be one
+  // of them. Both of these are in the order of first mention.
+  siblings: List<VariableId> = [],
   parameters: List<VariableId> = [],
   // This is only none while the body is being resolved.
   body: Expr<P>? = none,
@@ -42,40 +38,38 @@ pub data Program<P: Owned> {
   // These two are by variable.
   names: List<Text>,
   roles: List<Role>,
-  globals: List<VariableId> = [],
 }
 
-pub fn resolve<P: Owned + Copy>(program: source.Expr<P>, is_lean: Bool = false) -> Program<P>
-    fails Invalid {
-  var resolver = Resolver<P> { is_lean }
+pub fn resolve<P: Owned + Copy>(program: source.Expr<P>) -> Program<P> fails Invalid {
+  var resolver = Resolver<P> {}
   main = resolver.expression(program) catch TooDeep(_) { fail resolver.invalid(:too_deep) }
-  names = resolver.bindings.map(binding => binding.name)
   roles = resolver.bindings.map(binding => binding.role)
-  Program { main, functions: resolver.functions, names, roles }
+  Program { main, functions: resolver.functions, names: resolver.names, roles }
 }
 
-// The level is the number of literals around the binding. A recursive group is known by its first
-// variable, and its others follow that one.
-type Binding { name: Text, level: Size, role: Role, group: VariableId? = none }
-
-// A literal, and the variables from outside that it's been found to use. Its siblings are those of
-// its own recursive group, which may include itself.
-type Uses {
-  tag: Tag,
-  group: VariableId?,
-  captures: Set<VariableId> = Set(),
-  siblings: Set<VariableId> = Set(),
+type Binding {
+  // The number of literals around it.
+  level: Size,
+  role: Role,
+  // A recursive group is known by its first variable, and its others follow that one.
+  group: VariableId? = none,
+  // The last member of that group to have listed it as a sibling.
+  listed_by: Tag? = none,
 }
+
+// A literal whose body is being resolved, and the group that it's a member of.
+type Open { tag: Tag, group: VariableId? }
 
 type Resolver<P: Owned> {
-  is_lean: Bool,
   functions: List<Function<P>> = [],
+  // These two are by variable.
+  names: List<Text> = [],
   bindings: List<Binding> = [],
   site_count: Size = 0,
   // Each name's bindings that are in scope, with the innermost last.
   scope: Map<Text, List<VariableId>> = Map(),
-  // The literals whose bodies are being resolved, with the outermost first.
-  open: List<Uses> = [],
+  // The outermost is first.
+  open: List<Open> = [],
 }
 
 // A tree's node is as large as a primitive, and each one that this recursion handles takes stack at
@@ -90,7 +84,7 @@ fn Resolver.expression<P: Owned + Copy>(edit self, expr: source.Expr<P>) -> Expr
   match expr {
     :variable(name) => :variable(@use_variable(name))
     :primitive(primitive, arguments) => :primitive(primitive, @expressions(arguments))
-    :function(literal) => :function(@function(literal, group: none).tag)
+    :function(literal) => :function(@function(literal, group: none))
     :call(callee, arguments) => :call(@new_site(), @expression(callee), @expressions(arguments))
     :branch(condition, yes, no) => @branch(condition, yes, no)
     :block(statements, last) => @block(statements, last)
@@ -141,7 +135,7 @@ fn Resolver.function<P: Owned + Copy>(
   edit self,
   literal: source.Function<P>,
   group: VariableId?,
-) -> Uses {
+) -> Tag {
   @open_function(literal.label, group)
   parameters = @declare_all(literal.parameters)
   @close_function(parameters, @expression(literal.body))
@@ -151,22 +145,21 @@ fn Resolver.open_function(edit self, label: Str, group: VariableId?) {
   tag = @functions.size
   origin = Origin { label, name: none, parent: @open.last()?.tag }
   @functions.push(Function { origin })
-  @open.push(Uses { tag, group })
+  @open.push(Open { tag, group })
 }
 
 fn Resolver.close_function(
   edit self,
   take parameters: List<VariableId>,
   take body: Expr<P>,
-) -> Uses {
+) -> Tag {
   for parameter in parameters { @hide(parameter) }
-  found = @open.pop() else panic("this literal is still open")
+  literal = @open.pop() else panic("this literal is still open")
 
-  edit function = @functions[found.tag]
-  function.captures = found.captures.keys().sorted()
+  edit function = @functions[literal.tag]
   function.parameters = parameters
   function.body = body
-  found
+  literal.tag
 }
 
 fn Resolver.group<P: Owned + Copy>(
@@ -181,57 +174,13 @@ fn Resolver.group<P: Owned + Copy>(
   @close_group(members.map(((_, literal)) => @function(literal, group: first)), first)
 }
 
-// Turns a recursive group into plain bindings, none of which needs another.
-fn Resolver.close_group(edit self, found: [Uses], first: VariableId) -> List<Statement<P>> {
-  for i, captures in take shared_captures(found, first) {
-    member = found[i]
-    @name_helper(first + i, member.tag)
-    edit function = @functions[member.tag]
-    function.captures = captures
-    if member.siblings.is_empty() { continue }
-    body = function.body.take() else panic("the group's bodies have been resolved")
-    function.body =
-      :block(member.siblings.map(id => :bind(id, :function(found[id - first].tag))), body)
-  }
-
-  List.filled_by(found.size, i => :bind(first + i, :function(found[i].tag)))
-}
-
-// What each member of a group captures, which is all that its siblings do, and so on through
-// theirs.
-//
-// It takes a step for each field of each sibling that's mentioned, so a step has to be cheap. The
-// variables are taken in order, and so a list already has the current one only if it ends with it.
-fn shared_captures(members: [Uses], first: VariableId) -> List<List<VariableId>> {
-  var users = List.filled(members.size, List<Size>()), uses = List<(VariableId, Size)>()
-  for i, member in members {
-    for sibling in member.siblings { users[sibling - first].push(i) }
-    for variable in member.captures { uses.push((variable, i)) }
-  }
-
-  uses.sort_by_int(((variable, _)) => variable)
-  var captures = List.filled(members.size, List<VariableId>()), pending = List<Size>()
-  for (variable, member) in uses {
-    if add_last(edit captures[member], variable) { pending.push(member) }
-    while pending.pop() is some(sibling) {
-      for user in users[sibling] {
-        if add_last(edit captures[user], variable) { pending.push(user) }
-      }
-    }
-  }
-
-  captures
-}
-
-// Returns false if it's already there.
-fn add_last(edit captures: List<VariableId>, variable: VariableId) -> Bool {
-  if captures.last() == variable { return false }
-  captures.push(variable)
-  true
+fn Resolver.close_group(edit self, tags: [Tag], first: VariableId) -> List<Statement<P>> {
+  for i, tag in tags { @name_helper(first + i, tag) }
+  List.filled_by(tags.size, i => :bind(first + i, :function(tags[i])))
 }
 
 fn Resolver.name_helper(edit self, variable: VariableId, tag: Tag) {
-  @functions[tag].origin.name = @bindings[variable].name
+  @functions[tag].origin.name = @names[variable]
   @bindings[variable].role = :helper(tag)
 }
 
@@ -240,22 +189,18 @@ fn Resolver.new_site(edit self) -> Site {
   @site_count - 1
 }
 
-// Finds a name's binding, and has each literal between that and this use capture it.
+// Finds a name's binding, and notes the mention if that's outside the nearest literal.
 fn Resolver.use_variable(edit self, name: Str) -> VariableId {
   variable = @scope.get(name)?.last() else fail @invalid(:unbound_variable(name))
-  Binding { level: bound_at, group, .. } = @bindings[variable]
-  if @is_lean {
-    if bound_at < @open.size { @functions[@open[@open.size - 1].tag].mentions.add(variable) }
-    return variable
-  }
+  edit binding = @bindings[variable]
 
-  for level in reverse bound_at..@open.size {
-    edit literal = @open[level]
-    if group is not none and literal.group == group {
-      literal.siblings.add(variable)
-    } else if not literal.captures.add(variable) {
-      break  // It was already known here, and so to the literals further out.
-    }
+  // Of the literals between the binding and here, only the outermost can be in its group.
+  outermost = @open.get(binding.level) else return variable
+  @functions[@open[@open.size - 1].tag].mentions.add(variable)
+  is_sibling = binding.group is not none and binding.group == outermost.group
+  if is_sibling and binding.listed_by != outermost.tag {
+    binding.listed_by = outermost.tag
+    @functions[outermost.tag].siblings.push(variable)
   }
 
   variable
@@ -264,7 +209,8 @@ fn Resolver.use_variable(edit self, name: Str) -> VariableId {
 fn Resolver.declare(edit self, name: Str) -> VariableId {
   variable = @bindings.size
   role: Role = if @open.last() is some(literal) { :local(literal.tag) } else { :in_main }
-  @bindings.push(Binding { name, level: @open.size, role })
+  @names.push(name)
+  @bindings.push(Binding { level: @open.size, role })
   @scope.get_or_insert(name, []).push(variable)
   variable
 }
@@ -272,15 +218,17 @@ fn Resolver.declare(edit self, name: Str) -> VariableId {
 // Declares names that come into scope together, so that neither of two could be said to hide the
 // other.
 fn Resolver.declare_all(edit self, names: [Text]) -> List<VariableId> {
-  var seen = Set<Text>()
-  for name in names {
-    if not seen.add(name) { fail @invalid(:duplicate_name(name)) }
-  }
+  first = @bindings.size
+  names.map(name => {
+    if @scope.get(name)?.last() is some(hidden) and hidden >= first {
+      fail @invalid(:duplicate_name(name))
+    }
 
-  names.map(name => @declare(name))
+    @declare(name)
+  })
 }
 
-fn Resolver.hide(edit self, variable: VariableId) { _ = @scope[@bindings[variable].name].pop() }
+fn Resolver.hide(edit self, variable: VariableId) { _ = @scope[@names[variable]].pop() }
 
 fn Resolver.invalid(self, take problem: Problem) -> Invalid {
   innermost = @open.last() else return Invalid { problem, inside: none }

@@ -1,30 +1,5 @@
 import ../tests/support/lisp { Op, parse }
 
-// The names that each literal captures, in the order of their tags.
-fn captures(text: Str) -> Text {
-  program = resolve(parse(text))
-  program.functions.map(each => "[{each.captures.map(id => program.names[id]).join(" ")}]").join("")
-}
-
-test captures {
-  "(fn (x) x)"                                   => "[]"
-  "(fn (x y unused) (fn () (+ y (+ x y))))"      => "[][x y]"
-  "(fn (x) (fn () (fn () x)))"                   => "[][x][x]"
-  "(fn (x) (fn () (+ ((fn () x)) ((fn () x)))))" => "[][x][x][x]"
-  "(fn (x) (fn (x) x))"                          => "[][]"
-  "(fn (x) (fn () (do (let x x) x)))"            => "[][x]"
-  "(fn (x) (fn () (do (do (let x 1) x) x)))"     => "[][x]"
-}
-
-test "a recursive function captures what the siblings that it reaches need, and no more" {
-  expect captures("(fn (x) (do (rec (f () (f))) f))") == "[][]"
-  expect captures("(fn (x y z) (do (rec (f () (g x)) (g (n) (h y)) (h (n) (g z))) f))")
-    == "[][x y z][y z][y z]"
-  expect captures("(fn (x) (do (rec (f () (fn () (g))) (g () x)) f))") == "[][x][g][x]"
-  expect captures("(fn (x) (do (rec (f () (do (rec (g () (f x))) g))) (fn () f)))")
-    == "[][x][x f][f]"
-}
-
 test "an origin has the literal's label, name and parent" {
   program = resolve(parse("(do (let add (fn (x)\n  (fn (y) (+ x y))))\n  (rec (again () add)) 1)"))
   expect program.functions.map(each => each.origin) == [

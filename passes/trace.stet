@@ -3,6 +3,7 @@
 // An expression whose values are exactly another's shares that one's node, and so do choices among
 // the same things. That loses nothing, and it means that a thousand calls of what's in one store
 // are analyzed once.
+import ./capture
 import ./flow { Edge, Node, Value }
 import ./found { Found }
 import ./resolve { Expr, Site }
@@ -24,7 +25,7 @@ pub data Traced {
   places: List<Node> = [],
 }
 
-pub fn trace<P: Owned>(program: resolve.Program<P>, routes: fn(P, Size) -> List<Route>) -> Traced
+pub fn trace<P: Owned>(program: capture.Program<P>, routes: fn(P, Size) -> List<Route>) -> Traced
     fails Invalid {
   // Any solution that misses nothing in the graph misses nothing in the program.
   claim every found: Found {
@@ -121,7 +122,7 @@ fn Tracer.main<P: Owned>(edit self, main: Expr<P>, routes: fn(P, Size) -> List<R
 
 fn Tracer.function<P: Owned>(
   edit self,
-  function: resolve.Function<P>,
+  function: capture.Function<P>,
   routes: fn(P, Size) -> List<Route>,
 ) {
   spec tag = old @traced.graph.functions.size
@@ -142,8 +143,7 @@ fn Tracer.function<P: Owned>(
 
   @inside = function.origin.label
   parameters = @new_parameters(function.parameters)
-  body = function.body else panic("a resolved function has a body")
-  output = @expression(body, routes)
+  output = @expression(function.body, routes)
   edges = replace(edit @edges, [])
   @traced.graph.functions.push(flow.Function { parameters, output, edges })
 }
@@ -388,7 +388,7 @@ fn Tracer.new_parameters(edit self, variables: [VariableId]) -> List<Node> {
   nodes
 }
 
-// A recursive function's name is bound again in the bodies of its group, but to the same literal.
+// A helper is bound again in each body that makes it afresh, but to the same literal.
 fn Tracer.bind(edit self, variable: VariableId, node: Node) {
   spec is_ready = (old self).is_valid() and (old @traced).places.has(node)
 

@@ -1,8 +1,12 @@
 import ../tests/support/lisp
 
+fn captured<P: Owned + Copy>(tree: source.Expr<P>) -> capture.Program<P> {
+  capture.capture(resolve.resolve(tree), is_lean: false)
+}
+
 // What the program's value may be: the tags, and then a dot if it may be plain data.
 fn outcomes(text: Str) -> Text {
-  traced = trace(resolve.resolve(lisp.parse(text)), lisp.routes)
+  traced = trace(captured(lisp.parse(text)), lisp.routes)
   values = flow.solve(traced.graph).values[traced.output]
   tags = values.filter_map(value => if value is :function(tag) { tag } else { none }).sorted()
   tags.map(tag => "{tag}").join("") + if values.has(:plain) { "." } else { "" }
@@ -50,7 +54,7 @@ fn after_routes(routes: List<Route>) -> List<Set<flow.Value>> {
     literal(),
   ]))
 
-  traced = trace(resolve.resolve(program), (own, _) => own)
+  traced = trace(captured(program), (own, _) => own)
   values = flow.solve(traced.graph).values
   [values[traced.output], values[traced.stores["a"]], values[traced.stores["b"]]]
 }
@@ -99,26 +103,26 @@ test "nothing flows from a function that's never called, or through a call that 
 
 test "calls of what's in one store share a node" {
   program = lisp.parse("(do (let c (cell.a 0)) (let f (get.a c)) (f 1) ((get.a c) 2))")
-  expect trace(resolve.resolve(program), lisp.routes).graph.calls.size == 1
+  expect trace(captured(program), lisp.routes).graph.calls.size == 1
 }
 
 test "a route from an argument that isn't there is refused" {
-  program = resolve.resolve(lisp.parse("(fn (c) (set.a c))"))
+  program = captured(lisp.parse("(fn (c) (set.a c))"))
   expect trace(program, lisp.routes) fails Invalid { problem: :missing_argument(1), inside: "1:5" }
 }
 
 test "a refusal names the nearest literal, if there is one" {
-  nested = resolve.resolve(lisp.parse("(fn () (fn () (print)))"))
+  nested = captured(lisp.parse("(fn () (fn () (print)))"))
   expect trace(nested, lisp.routes) fails Invalid { inside: "1:12", .. }
-  outside = resolve.resolve(lisp.parse("(do (fn () 1) (print))"))
+  outside = captured(lisp.parse("(do (fn () 1) (print))"))
   expect trace(outside, lisp.routes) fails Invalid { inside: none, .. }
 }
 
 // How many values the solver keeps. That's most of the memory that a large program takes.
 fn Traced.cost(self) -> Int { flow.solve(@graph).values.sum(values => values.size) }
 
-fn cost(text: Str) -> Int { trace(resolve.resolve(lisp.parse(text)), lisp.routes).cost() }
-fn routed_cost(program: Routed) -> Int { trace(resolve.resolve(program), (own, _) => own).cost() }
+fn cost(text: Str) -> Int { trace(captured(lisp.parse(text)), lisp.routes).cost() }
+fn routed_cost(program: Routed) -> Int { trace(captured(program), (own, _) => own).cost() }
 
 test "handlers that all call what's in one store cost no more each, however many there are" {
   callee = each("(get.a c)", "(print (get.a c))", "(get_or.a c 0 0)", "(if c (get.a c) 0)")

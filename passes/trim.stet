@@ -2,14 +2,13 @@
 //
 // It edits the code in place, and never looks at a record's fields. Those can far outnumber the
 // expressions, and no helper is among them.
-import ./lean
-import ./resolve
 import ../target { Call, Expr, Function, Program, Statement, Tag, VariableId }
 
 part claims/trim_proof
 
-pub fn trim<P: Owned>(edit program: Program<P>, resolved: resolve.Program<P>) {
-  claim is_trimmed(program, old program, resolved)
+// By tag, `has_helper_block` says whether capture.stet gave a body its outermost block.
+pub fn trim<P: Owned>(edit program: Program<P>, has_helper_block: [Bool]) {
+  claim is_trimmed(program, old program, has_helper_block)
 
   has_fields = program.functions.map(function => not function.captures.is_empty())
   trim_code(edit program.main, has_fields)
@@ -19,14 +18,13 @@ pub fn trim<P: Owned>(edit program: Program<P>, resolved: resolve.Program<P>) {
         program.functions[i],
         (old program).functions[i],
         has_fields,
-        has_helper_block(resolved, i),
+        has_helper_block.get(i) == true,
       )
     }
 
     var body = function.body.take() else continue
     trim_code(edit body, has_fields)
-    makes_helpers = lean.makes_helpers(resolved.functions[tag], resolved.roles)
-    function.body = if makes_helpers { without_empty_block(body) } else { body }
+    function.body = if has_helper_block[tag] { without_empty_block(body) } else { body }
   }
 }
 
@@ -180,25 +178,20 @@ fn empty_callee<P: Owned>(call: Call<P>, has_fields: [Bool]) -> Tag? {
 pub spec fn is_trimmed<P: Owned>(
   after: Program<P>,
   before: Program<P>,
-  resolved: resolve.Program<P>,
+  has_helper_block: [Bool],
 ) -> Bool {
   has_fields = which_have_fields(before)
   identical(after, Program { ..before, main: after.main, functions: after.functions })
     and is_code(after.main, before.main, has_fields)
     and after.functions.size == before.functions.size
     and every tag, function in before.functions {
-      is_function(after.functions[tag], function, has_fields, has_helper_block(resolved, tag))
+      is_function(after.functions[tag], function, has_fields, has_helper_block.get(tag) == true)
     }
 }
 
 // By tag.
 pub spec fn which_have_fields<P: Owned>(program: Program<P>) -> [Bool] {
   program.functions.map(function => function.captures.size > 0)
-}
-
-spec fn has_helper_block<P: Owned>(resolved: resolve.Program<P>, tag: Int) -> Bool {
-  resolved.functions.get(tag) is some(function)
-    and any id in function.mentions { resolved.roles.get(id) is some(:helper(_)) }
 }
 
 // A body loses its outermost block just when that was made for helpers, and is left empty.

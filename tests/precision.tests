@@ -3,6 +3,7 @@
 // nothing new.
 import ./generators/typed
 import ./support/lisp { Op }
+import ../passes/capture
 import ../passes/flow { Value }
 import ../passes/resolve
 import ../source
@@ -12,7 +13,7 @@ import ../target
 type Place = variable(Size) | returned(Size) | cells(Text) | callee(resolve.Site)
 
 type Model {
-  program: resolve.Program<Op>,
+  program: capture.Program<Op>,
   known: Map<Place, Set<Value>> = Map(),
   called: Set<Size> = Set(),
   // What each expression was found to give, in the latest round.
@@ -20,7 +21,7 @@ type Model {
 }
 
 fn Model.new(tree: source.Expr<Op>) -> Model {
-  var model = Model { program: resolve.resolve(tree) }
+  var model = Model { program: capture.capture(resolve.resolve(tree), is_lean: false) }
   model.settle()
   model
 }
@@ -31,7 +32,7 @@ fn Model.settle(edit self) {
     @given.clear()
     _ = @values(copy @program.main)
     for tag in @called.keys() {
-      body = copy @program.functions[tag].body else panic("a resolved function has a body")
+      body = copy @program.functions[tag].body
       @learn(:returned(tag), @values(body))
     }
 
@@ -174,8 +175,8 @@ test "each call has exactly the targets that a textbook analysis finds" (seed: u
   expect model.agrees(model.program.main, rewritten.main, rewritten.dispatchers)
   for tag, function in rewritten.functions {
     expect (function.body is not none) == model.called.has(tag)
-    if function.body is some(after) and model.program.functions[tag].body is some(before) {
-      expect model.agrees(before, after, rewritten.dispatchers)
+    if function.body is some(after) {
+      expect model.agrees(model.program.functions[tag].body, after, rewritten.dispatchers)
     }
   }
 }

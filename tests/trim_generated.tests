@@ -74,7 +74,7 @@ fn source_blocks(expr: resolve.Expr<Op>) -> Int {
 
 fn plain_program(tree: source.Expr<Op>) -> Program<Op> {
   before = untrimmed.rewrite(tree)
-  resolved = resolve.resolve(tree, is_lean: true)
+  resolved = resolve.resolve(tree)
   var after = copy before
   after.main = plain_code(before.main, before, resolved.roles)
   for tag, edit function in after.functions {

@@ -1,4 +1,5 @@
 // What `rewrite` claims of the program that it returns.
+import ../capture
 import ../flow { Node, Value }
 import ../found { Found }
 import ../partition
@@ -10,7 +11,7 @@ import ../../target {
 
 pub spec fn are_kept<P: Owned>(
   after: Program<P>,
-  before: resolve.Program<P>,
+  before: capture.Program<P>,
   found: Found,
   routes: fn(P, Size) -> List<Route>,
 ) -> Bool {
@@ -22,7 +23,7 @@ pub spec fn are_kept<P: Owned>(
 // Whether `after` is `before` with a record for each literal, and the right target for each call.
 pub spec fn is_rewriting<P: Owned>(
   after: Program<P>,
-  before: resolve.Program<P>,
+  before: capture.Program<P>,
   found: Found,
 ) -> Bool {
   context = Context { functions: before.functions, found, dispatchers: after.dispatchers }
@@ -38,7 +39,7 @@ pub spec fn is_rewriting<P: Owned>(
 
 // What an expression's records and calls are compared with.
 pub spec data Context<P: Owned> {
-  functions: List<resolve.Function<P>>,
+  functions: List<capture.Function<P>>,
   found: Found,
   dispatchers: List<Dispatcher>,
 }
@@ -48,9 +49,7 @@ pub spec fn Context.is_function(self, after: target.Function<P>, tag: Tag) -> Bo
   after.captures == before.captures
     and after.parameters == before.parameters
     and (after.body is not none) == @found.is_called(tag)
-    and if after.body is some(body) {
-      before.body is some(original) and @is_rewritten(body, original)
-    }
+    and if after.body is some(body) { @is_rewritten(body, before.body) }
 }
 
 pub spec fn Context.is_rewritten(self, after: Expr<P>, before: resolve.Expr<P>) -> Bool {

@@ -4,6 +4,7 @@
 import ./consistency { can_compile, can_declare, is_consistent }
 import ./promises { Context }
 import ./signatures { all_agree, calls_agree }
+import ../capture
 import ../flow
 import ../found { Found }
 import ../resolve
@@ -22,7 +23,7 @@ spec fn is_sound<P: Owned>(
 
 pub proof fn follows_from_promises<P: Owned>(
   program: Program<P>,
-  before: resolve.Program<P>,
+  before: capture.Program<P>,
   found: Found,
   routes: fn(P, Size) -> List<Route>,
 ) {
@@ -38,8 +39,8 @@ pub proof fn follows_from_promises<P: Owned>(
   prove every tag, function in program.functions {
     if function.body is some(body) { is_sound(program, body, routes) }
   } by {
-    if function.body is some(after) and before.functions[tag].body is some(original) {
-      code_is_sound(program, context, after, original, routes)
+    if function.body is some(after) {
+      code_is_sound(program, context, after, before.functions[tag].body, routes)
     }
   }
 }
@@ -90,10 +91,10 @@ proof fn code_is_sound<P: Owned>(
 pub proof fn survives_trimming<P: Owned>(
   after: Program<P>,
   before: Program<P>,
-  resolved: resolve.Program<P>,
+  has_helper_block: [Bool],
   routes: fn(P, Size) -> List<Route>,
 ) {
-  require trim.is_trimmed(after, before, resolved)
+  require trim.is_trimmed(after, before, has_helper_block)
   require is_consistent(before), calls_agree(before, routes), can_declare(before)
   claim is_consistent(after)
   claim calls_agree(after, routes)

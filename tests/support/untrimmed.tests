@@ -4,7 +4,7 @@ import ../../passes/emit
 import ../../passes/flow
 import ../../passes/found { Found }
 import ../../passes/partition
-import ../../passes/lean
+import ../../passes/capture
 import ../../passes/plan
 import ../../passes/resolve
 import ../../passes/trace
@@ -12,11 +12,10 @@ import ../../source
 import ../../target
 
 pub fn rewrite(tree: source.Expr<Op>) -> target.Program<Op> {
-  var resolved = resolve.resolve(tree, is_lean: true)
-  lean.make_records(edit resolved)
-  traced = trace.trace(resolved, lisp.routes)
+  captured = capture.capture(resolve.resolve(tree), is_lean: true)
+  traced = trace.trace(captured, lisp.routes)
   solution = flow.solve(traced.graph)
   plans = plan.plan(traced.graph, solution)
-  partitioned = partition.partition(solution.values, traced.places, resolved.functions.size)
-  emit.emit(resolved, Found { traced, solution }, plans, partitioned, is_lean: true)
+  partitioned = partition.partition(solution.values, traced.places, captured.functions.size)
+  emit.emit(captured, Found { traced, solution }, plans, partitioned, is_lean: true)
 }
