@@ -51,6 +51,9 @@ type Binding {
   // The number of literals around it.
   level: Size,
   role: Role,
+  // Its name's slot, and what was there before and will be again once its scope has ended.
+  slot: Size,
+  hides: VariableId?,
   // A recursive group is known by its first variable, and its others follow that one.
   group: VariableId? = none,
   // The last member of that group to have listed it as a sibling.
@@ -66,8 +69,9 @@ type Resolver<P: Owned> {
   names: List<Text> = [],
   bindings: List<Binding> = [],
   site_count: Size = 0,
-  // Each name's bindings that are in scope, with the innermost last.
-  scope: Map<Text, List<VariableId>> = Map(),
+  // Each different name has a slot in `scope`, for its innermost binding that's in scope.
+  slots: Map<Text, Size> = Map(),
+  scope: List<VariableId?> = [],
   // The outermost is first.
   open: List<Open> = [],
 }
@@ -124,8 +128,8 @@ fn Resolver.block<P: Owned + Copy>(
   }
 
   value = @expression(last)
-  for statement in resolved {
-    if statement is :bind(variable, _) { @hide(variable) }
+  for statement in reverse resolved {
+    if statement is :bind(variable, _) { @end_scope(variable) }
   }
 
   :block(resolved, value)
@@ -153,7 +157,7 @@ fn Resolver.close_function(
   take parameters: List<VariableId>,
   take body: Expr<P>,
 ) -> Tag {
-  for parameter in parameters { @hide(parameter) }
+  for parameter in parameters { @end_scope(parameter) }
   literal = @open.pop() else panic("this literal is still open")
 
   edit function = @functions[literal.tag]
@@ -191,12 +195,13 @@ fn Resolver.new_site(edit self) -> Site {
 
 // Finds a name's binding, and notes the mention if that's outside the nearest literal.
 fn Resolver.use_variable(edit self, name: Str) -> VariableId {
-  variable = @scope.get(name)?.last() else fail @invalid(:unbound_variable(name))
+  variable = @look_up(name) else fail @invalid(:unbound_variable(name))
   edit binding = @bindings[variable]
+  if binding.level == @open.size { return variable }
+  @functions[@open[@open.size - 1].tag].mentions.add(variable)
 
   // Of the literals between the binding and here, only the outermost can be in its group.
-  outermost = @open.get(binding.level) else return variable
-  @functions[@open[@open.size - 1].tag].mentions.add(variable)
+  outermost = @open[binding.level]
   is_sibling = binding.group is not none and binding.group == outermost.group
   if is_sibling and binding.listed_by != outermost.tag {
     binding.listed_by = outermost.tag
@@ -206,12 +211,16 @@ fn Resolver.use_variable(edit self, name: Str) -> VariableId {
   variable
 }
 
+fn Resolver.look_up(self, name: Str) -> VariableId? { @scope[try @slots.get(name)] }
+
 fn Resolver.declare(edit self, name: Str) -> VariableId {
   variable = @bindings.size
   role: Role = if @open.last() is some(literal) { :local(literal.tag) } else { :in_main }
   @names.push(name)
-  @bindings.push(Binding { level: @open.size, role })
-  @scope.get_or_insert(name, []).push(variable)
+  slot = @slots.get_or_insert(name, @scope.size)
+  if slot == @scope.size { @scope.push(none) }
+  hides = replace(edit @scope[slot], variable)
+  @bindings.push(Binding { level: @open.size, role, slot, hides })
   variable
 }
 
@@ -220,15 +229,19 @@ fn Resolver.declare(edit self, name: Str) -> VariableId {
 fn Resolver.declare_all(edit self, names: [Text]) -> List<VariableId> {
   first = @bindings.size
   names.map(name => {
-    if @scope.get(name)?.last() is some(hidden) and hidden >= first {
+    variable = @declare(name)
+    if @bindings[variable].hides is some(hidden) and hidden >= first {
       fail @invalid(:duplicate_name(name))
     }
 
-    @declare(name)
+    variable
   })
 }
 
-fn Resolver.hide(edit self, variable: VariableId) { _ = @scope[@names[variable]].pop() }
+fn Resolver.end_scope(edit self, variable: VariableId) {
+  Binding { slot, hides, .. } = @bindings[variable]
+  @scope[slot] = hides
+}
 
 fn Resolver.invalid(self, take problem: Problem) -> Invalid {
   innermost = @open.last() else return Invalid { problem, inside: none }

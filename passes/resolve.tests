@@ -21,17 +21,19 @@ fn refusal(text: Str) -> Text {
 }
 
 test refusal {
-  "x"                              => "the variable x isn't bound"
-  "(do (do (let x 1) x) x)"        => "the variable x isn't bound"
-  "(do (fn (x) x) x)"              => "the variable x isn't bound"
-  "(do (let f (fn () (f))) 1)"     => "the variable f isn't bound, in 1:16"
-  "(fn () (fn () x))"              => "the variable x isn't bound, in 1:12"
-  "(fn () (do (fn () 1) x))"       => "the variable x isn't bound, in 1:5"
-  "(fn (x y x) 1)"                 => "the name x is declared twice, in 1:5"
-  "(do (rec (f () 1) (f () 2)) 1)" => "the name f is declared twice"
-  "(do (do (rec (f () 1)) 1) f)"   => "the variable f isn't bound"
-  "(do (rec ) 1)"                  => "accepted"
-  "(do (let x 1) (let x 2) x)"     => "accepted"
+  "x"                                 => "the variable x isn't bound"
+  "(do (do (let x 1) x) x)"           => "the variable x isn't bound"
+  "(do (fn (x) x) x)"                 => "the variable x isn't bound"
+  "(do (let f (fn () (f))) 1)"        => "the variable f isn't bound, in 1:16"
+  "(fn () (fn () x))"                 => "the variable x isn't bound, in 1:12"
+  "(fn () (do (fn () 1) x))"          => "the variable x isn't bound, in 1:5"
+  "(fn (x y x) 1)"                    => "the name x is declared twice, in 1:5"
+  "(do (rec (f () 1) (f () 2)) 1)"    => "the name f is declared twice"
+  "(do (do (rec (f () 1)) 1) f)"      => "the variable f isn't bound"
+  "(do (do (let x 1) (let x 2) x) x)" => "the variable x isn't bound"
+  "(fn (x) (fn (x) x))"               => "accepted"
+  "(do (rec ) 1)"                     => "accepted"
+  "(do (let x 1) (let x 2) x)"        => "accepted"
 }
 
 test "nesting is refused just past its limit" {
