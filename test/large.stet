@@ -1,4 +1,5 @@
 // Rewrites large programs of several shapes, checks the results and prints how long each took.
+import ./support/nesting { Place, nested }
 import ../listing
 import ../source { Expr, Function, Route, Statement, max_nesting }
 import ../stored_functions
@@ -115,12 +116,6 @@ fn tangle(count: Size) -> Expr<Op> {
   :block(List.filled(count, keep), :call(fetch(), [fetch()]))
 }
 
-fn nested(wrap: fn(take Expr<Op>) -> Expr<Op>) -> Expr<Op> {
-  var program = constant()
-  for _ in 1..max_nesting { program = wrap(program) }
-  program
-}
-
 fn timed(is_lean: Bool, name: Str, program: Expr<Op>) -> Program<Op> {
   start = Clock.monotonic()
   rewritten = stored_functions.rewrite(program, routes, lean_records: is_lean)
@@ -159,25 +154,10 @@ fn try_shapes(is_lean: Bool) {
   check(has_one_dispatcher(timed(is_lean, "a switch of 100,000", switch(100_000)), 100_000))
   check(has_one_dispatcher(timed(is_lean, "a tangle of 300", tangle(300)), 300))
 
-  _ = timed(is_lean, "nested primitives", nested((take inner) => :primitive(:keep, [inner])))
-  _ = timed(is_lean, "nested literals", nested((take inner) => :function(function(inner))))
-  _ = timed(is_lean, "nested callees", nested((take inner) => :call(inner, [])))
-  _ = timed(is_lean, "nested arguments", nested((take inner) => :call(constant(), [inner])))
-  _ = timed(
-    is_lean,
-    "nested branches",
-    nested((take inner) => :branch(constant(), constant(), inner)),
-  )
-  _ = timed(
-    is_lean,
-    "nested bindings",
-    nested((take inner) => :block([:bind("x", inner)], :variable("x"))),
-  )
-  _ = timed(
-    is_lean,
-    "nested groups",
-    nested((take inner) => :block([:recursive([("f", function(inner))])], :variable("f"))),
-  )
+  for place in Place.all {
+    tree = nested<Op>(place, max_nesting - 1, leaf: :constant, wrapper: :keep)
+    _ = timed(is_lean, "nesting in each {place}", tree)
+  }
 }
 
 fn try_lean_shapes() {
