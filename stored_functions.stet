@@ -3,20 +3,21 @@
 // call or a choice among the tags that can arrive there.
 //
 // source.stet has the tree that goes in, and target.stet has the one that comes out.
+// passes/README.md is a map of what's in between.
 
 pub module
 
+import ./passes/capture
 import ./passes/claims/consistency
+import ./passes/claims/promises
+import ./passes/claims/result_proof
+import ./passes/claims/signatures
 import ./passes/emit
 import ./passes/flow
 import ./passes/found { Found }
 import ./passes/partition
-import ./passes/capture
 import ./passes/plan
-import ./passes/claims/promises
 import ./passes/resolve
-import ./passes/claims/result_proof
-import ./passes/claims/signatures
 import ./passes/trace
 import ./passes/trim
 import ./source { Invalid, Route }

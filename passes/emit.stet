@@ -1,12 +1,12 @@
 // The pass that writes the result. It puts a record in place of each literal, and gives each call
 // its target.
 import ./capture
+import ./claims/promises { Context }
 import ./flow
 import ./found { Found }
-import ./partition { Partition }
 import ./layout
+import ./partition { Partition }
 import ./plan { Plans }
-import ./claims/promises { Context }
 import ./resolve
 import ../target {
   Call, Case, Expr, Function, Program, Statement, Tag, Variable, VariableId, Variant,

@@ -3,8 +3,8 @@
 import ./capture
 import ./flow { Node, Solution, Value }
 import ./resolve { Expr, Site }
-import ../source { Route }
 import ./trace { Traced }
+import ../source { Route }
 import ../target { Tag, VariableId }
 
 pub data Found { traced: Traced, solution: Solution }

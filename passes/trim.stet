@@ -1,4 +1,4 @@
-// The pass that follows emit.stet for lean records. It keeps empty records out of variables.
+// Keeps empty records out of variables, once emit.stet has written a program with lean records.
 //
 // It edits the code in place, and never looks at a record's fields. Those can far outnumber the
 // expressions, and no helper is among them.

@@ -1,7 +1,7 @@
 // What a backend takes for granted about a rewritten program. This looks at that program alone, and
 // knows nothing of how it was made.
-import ../layout
 import ./promises
+import ../layout
 import ../../target { Call, Expr, Program, VariantId }
 
 part consistency_proof

@@ -1,8 +1,8 @@
 // Why a backend can give each dispatcher one signature.
-import ../flow
-import ../found { Found }
 import ./promises { Context }
 import ./result_proof { has_same_tables, has_tables, variants }
+import ../flow
+import ../found { Found }
 import ../resolve
 import ../trim
 import ../../source { Route }

@@ -1,10 +1,10 @@
 // A program with lean records, as it stands before its empty ones are taken out of variables.
 import ./lisp { Op }
+import ../../passes/capture
 import ../../passes/emit
 import ../../passes/flow
 import ../../passes/found { Found }
 import ../../passes/partition
-import ../../passes/capture
 import ../../passes/plan
 import ../../passes/resolve
 import ../../passes/trace
