@@ -1,11 +1,11 @@
 # stored_functions
 
-A Stet package that removes the function values from a program, for a compiler whose target can't store them. This is known as defunctionalization.
+This Stet package removes the function values from a program. It's for a compiler whose source language can store a function in a variable, and whose target can't. The technique is known as defunctionalization.
 
-You give it an expression tree with your own primitives, and it traces which function literals can reach which calls. Each literal becomes a tagged record of the values that it captures. Each call becomes a direct call if it has one possible target, and otherwise goes to a dispatcher over just the tags that can arrive there.
+You give it an expression tree with your own primitives, and it traces which function literals can reach which calls. Each literal becomes a tagged record of the values that it captures. A call with one possible target becomes a direct call. A call with several goes to a *dispatcher*, which chooses among just the tags that can arrive there.
 
 ## Using it
-Add the package to your project:
+Add the package to your project, and run either example on this page with `stet run`:
 
     stet add PATH/TO/THIS/FOLDER local/stored_functions
 
@@ -50,37 +50,64 @@ main = {
 #0 came from plus n
 ```
 
-[source.stet](source.stet) describes the tree that goes in, which also has mutual recursion. [target.stet](target.stet) describes what comes out:
+[source.stet](source.stet) describes the tree that goes in, which is untyped and also has mutual recursion. [target.stet](target.stet) describes what comes out:
 
 | Field | What it has |
 |-|-|
 | `main`, `functions` | The rewritten code. Each function takes its record and its arguments. |
-| `dispatchers` | The tags that each one chooses among. Emit each as a switch on the record's tag, typed as below. |
+| `dispatchers` | The tags that each one chooses among. Emit each as a switch on the record's tag. |
+| `origins` | For each tag, its literal's label, its name and the literal around it. |
 | `variants` | The new types, with a case for each tag and a field for each capture. |
+| `variables`, `stores`, `returns` | Which variant each of those holds, for a target that needs types. |
 | `boxed`, `order` | Which fields need a pointer, and an order in which to declare the variants. |
 | `globals` | With lean records, the variables that function bodies read directly. |
-| `origins` | For each tag, its literal's label, its name and the literal around it. |
-| `variables`, `stores`, `returns` | Which variant each place holds, for a target that needs types. |
 
+A function that no call can reach has no body. **That includes a function that main only returns,** so you can't export a function by returning it.
+
+## Primitives that hold functions
+If a primitive can keep a function or hand one back, the package has to know. The second argument of `rewrite` is given each primitive and its number of arguments, and returns that primitive's *routes*. A *store* is your name for one kind of storage, such as a field or the items of a list.
+
+| Primitive | Route |
+|-|-|
+| `push(list, x)` | `Route { from: :argument(1), to: :store("items") }` |
+| `first(list)` | `Route { from: :store("items"), to: :returned }` |
+| `trace(x)`, which returns x | `Route { from: :argument(0), to: :returned }` |
+
+[demo/main.stet](demo/main.stet) does this for a list of click handlers, and `stet run demo/main.stet` runs it.
+
+Your `routes` can't fail. If it meets a primitive that it doesn't know, it can note that in a variable of yours, which you test once `rewrite` has returned.
+
+The package has to trust you on two things:
+- **The routes are complete.** The package can't tell if one is missing. A function may then get no body, be left out of a call's targets, or turn up in a variable, store or result that has another variant or none. A call that would have worked then fails its check, or without that check runs the wrong function.
+- **No primitive calls a function, compares it or looks inside it,** since it will get a record. Write `map` and the like in the tree. The same goes for whatever receives the program's result.
+
+### Calls that need a check
+A call has `needs_check` if plain data or a function with another number of parameters may reach it. It then has to test the tag, and fail as the original would have.
+
+**You can leave a check out only if the routes are complete,** and your own type checker rules out such a call. Take `push(f); push2(g); first()()`, where `push2` lacks its route. The call goes directly to `f`, and `g` has no body. If `first` hands back `g`'s record, the check fails, and a backend with no check runs `f` on `g`'s record, though the program is well typed. Even a check only helps if it can tell the tags of different variants apart.
+
+## What's refused
 `rewrite` fails with `source.Invalid` for an unbound variable, a name that's declared twice at once, a route from an argument that isn't there, or nesting more than 4,096 deep. A block is one level, however long it is.
 
-That depth fits a native program's stack, with primitives of up to 2 KB, in a development build or an optimized one. With less stack, `rewrite` panics before it gets there, so limit the depth yourself. In the worst shape, with small primitives, about 500 levels fit in Wasm, and 1,000 in JavaScript or on a host's thread of 1 MiB.
+That depth fits a native program's stack, with primitives of up to 2 KB, in a development build or an optimized one. With less stack, `rewrite` panics before it gets there, so limit the depth yourself. In the worst shape, with small primitives, about 500 levels fitted in Wasm. In JavaScript, and on a host's thread of 1 MiB, 900 fitted and 1,000 didn't. Those figures are from before the code that resolves names last changed.
 
-## Typing a dispatcher
-**A dispatcher's cases may have different signatures, so don't take its types from one of them.** Any place with a variant may hold plain data too, so a variant's type needs room for that.
+## A target that needs types
+### The layout
+**A variant's type needs room for plain data too,** as well as for each of its cases. Any variable, field, store or result that has a variant may also hold something that isn't a function, and the result doesn't say which do.
+
+If your target holds records by value, declare the variants in the result's `order`, and give field `i` of a case a pointer if `boxed[case.tag][i]` is true. Each variant then has a finite size, and needs only earlier ones by value. Where several could come next, the lowest-numbered does.
+
+A field is boxed just when its variant is the one that it's in, or holds that one through any chain of fields. The listing shows it as `k: box V1`. You get the layout with or without lean records.
+
+### Typing a dispatcher
+**A dispatcher's cases may have different signatures, so don't take its types from one of them.**
 - **A parameter** takes a variant if all the cases have that one for it. Otherwise it's only passed plain data, which each case converts to its own parameter's type.
 - **The result** has the variant of the cases that return records, which is the same for them all. What any other case returns is plain data, to be converted to that variant. If no case has `returns`, the result is plain data.
 
 In `let f = fn(x) 0; let g = fn(y) 0; f(fn() 1); g(fn() 2); (if 1 then f else g)(0)`, `x` is a V1 and `y` is a V2, so the dispatcher of `f` and `g` takes plain data. If the last argument is `fn() 3` instead, `x` and `y` are both V1, and so is the dispatcher's parameter.
 
-## A target with no heap
-### The layout
-If your target holds records by value, declare the variants in the result's `order`, and give field `i` of a case a pointer if `boxed[case.tag][i]` is true. Each variant then has a finite size, and needs only earlier ones by value. Where several could come next, the lowest-numbered does.
-
-A field is boxed just when its variant is the one that it's in, or holds that one through any chain of fields. The listing shows it as `k: box V1`. You get the layout with or without lean records.
-
-### Lean records
-A function ordinarily captures the records of the functions that it calls, which capture theirs. Held by value, those grow fast: with 30 helpers that share one variable, a record can have 832,040 copies of it. With `lean_records: true`, it has one.
+## Lean records
+Lean records are an option that suits a target with no heap. A function ordinarily captures the records of the functions that it calls, which capture theirs. Held by value, those grow fast: with 30 helpers that share one variable, a record can have 832,040 copies of it. With `lean_records: true`, it has one.
 
 This rewrites `let rate = 3; let scale = fn(x) multiply(x, rate); let twice = fn(x) scale(scale(x)); twice(5)`:
 
@@ -134,32 +161,16 @@ Without the option, `scale` would hold `rate`, and `twice` would hold `scale`.
 
 The tags, the origins, the tags in each variant, the calls' targets and checks, the dispatchers, which functions have bodies, and what's refused are all the same as without the option.
 
-## Primitives that hold functions
-If a primitive can keep a function or hand one back, give it routes. A *store* is your name for all the places of one kind, such as a field or the items of a list.
-
-| Primitive | Route |
-|-|-|
-| `push(list, x)` | `Route { from: :argument(1), to: :store("items") }` |
-| `first(list)` | `Route { from: :store("items"), to: :returned }` |
-| `trace(x)`, which returns x | `Route { from: :argument(0), to: :returned }` |
-
-[demo/main.stet](demo/main.stet) does this for a list of click handlers. The package has to trust you on two things:
-- **The routes are complete.** The package can't tell if one is missing. A function may then get no body, be left out of a call's targets, or turn up in a place of another variant or of none. A call that would have worked then fails its check, or without that check runs the wrong function.
-- **No primitive calls a function, compares it or looks inside it,** since it will get a record. Write `map` and the like in the tree. The same goes for whatever receives the program's result.
-
-A call has `needs_check` if plain data or a function with another number of parameters may reach it. It then has to test the tag, and fail as the original would have.
-
-**You can leave a check out only if the routes are complete,** and your own type checker rules out such a call. Take `push(f); push2(g); first()()`, where `push2` lacks its route. The call goes directly to `f`, and `g` has no body. If `first` hands back `g`'s record, the check fails, and a backend with no check runs `f` on `g`'s record, though the program is well typed. Even a check only helps if it can tell the tags of different variants apart.
-
 ## Precision and speed
-The analysis is 0-CFA, and skips functions that are never called. It has one answer for each parameter, so if `map` is given two functions anywhere, the call inside it has a dispatcher with both.
+The analysis has one answer for each variable, whoever the caller is, which is known as 0-CFA. So if `map` is given two functions anywhere, the call inside it has a dispatcher with both. It skips functions that are never called.
 
-A chain, a recursive group, a switch or a store of 100,000 functions takes under a second, if each captures little and few different places can hold them all. So does a chain of 100,000 variants that each hold the next. That's true with lean records too, where what a function captures includes its helpers' fields. Otherwise the cost grows faster than the program:
+A chain, a recursive group, a switch or a store of 100,000 functions takes under a second, if each captures little and few different places can hold them all. So does a chain of 100,000 variants that each hold the next. That's true with lean records too, where what a function captures includes its helpers' fields. Otherwise the cost grows faster than the program, and nothing limits it:
 
 | Shape | Growth | Example |
 |-|-|-|
 | Many functions reach many variables, or many different choices | their product | 4,000 handlers that each call what's in their store, or else their own parameter: 12 s and 2.7 GB |
 | Primitives that return an argument are nested, and each adds a function | the square of the depth | 4,000 deep: 0.5 s and 500 MB |
+| Many variables are captured through deeply nested literals | their product | 4,000 variables through 2,000 literals: 0.6 s |
 | A recursive group's members all reach each other, and each mentions a few of them and its own outer variable | its square, since every record has all those variables | 4,000 members that each call one: 0.8 s and 1.4 GB, or 2 s and 1.8 GB with lean records |
 | The same, but each member mentions all the others | its cube, since each makes all those records, and the code lists their fields | 500 members take 0.7 s and 1.2 GB, and 1,000 take about 6 s and 9 GB, with lean records or without |
 | Every function reaches every other's parameter, and is called there | the cube, which is the worst case | 300 functions take 0.3 s, and 1,000 take 20 s |
@@ -177,22 +188,24 @@ Lean records make these shapes slow, where the variables are declared inside a l
 ## What's proved, and what's tested
 The rewritten program has no function values, because its type has no way to write one. **That it gives the same results as your program, in the same order, is tested and not proved.**
 
-The proofs don't cover the first pass, which *resolves* your program. That pass finds which binding each name means, which names are helpers, and which outer variables each literal uses. It's only tested, and the rules below take its answers as right. They're about the calls of `rewrite` that return, with a `routes` that has no effects.
+The package begins by reading your program. It finds which binding each name means, which names are helpers, and which outer variables each literal mentions. **That reading is only tested,** and the proofs take its answers as right. They cover the calls of `rewrite` that return, with a `routes` that has no effects. [passes/README.md](passes/README.md) says where to find each step and its proof.
 
 ### Proved
-- **The result is your resolved program,** expression for expression, with a record in place of each literal and a target for each call. A record and its case have a field for each of the function's captures. With lean records, the code differs only as the last list below says.
+- **The result is your program as it was read,** expression for expression, with a record for each literal and a target for each call. It differs only in the records that a function makes as it begins, and in what lean records do with empty ones. Both are below.
+- **A function begins by making just the records that it should.** Ordinarily those are for the members of its own recursive group that it mentions. With lean records, they're for the outer helpers that it mentions.
+- **A record holds just the variables that it needs,** in order of declaration, and none twice. It needs the outer variables that its function mentions, and those in the records that its function makes, apart from any that the function binds itself. Its case has a field for each.
 - **The analysis misses nothing.** In main and in each function that's called, it follows every value through variables, branches, arguments, results and the routes that you give. [passes/found.stet](passes/found.stet) states those rules.
 - **A call covers just the functions that were found to reach it** and take its number of arguments. It's direct if there's one, and has a dispatcher only if there are more. It has a check just when something else was found to reach it.
 - **A call can enter any of its targets.** They all have bodies, take its arguments, and are in one variant.
 - **A call's targets agree on its records.** If an argument has a variant, going by the result's tables and your routes, every target has that variant for the parameter. The targets that return records all return one variant.
 - **Each tag has one case, in one variant.** Each variable, store and result has the variant of the tags that were found to reach it, or none if none were.
 - **The variants can be declared in the order given.** Each comes once, after the variants of its unboxed fields, so its size is finite. It's the lowest that could come next. That no more fields are boxed than should be is only tested.
-- **Dispatchers, variants and the set of bodies are as small as the flow graph allows.** That graph is the analysis's map of where values can move in your program. That it has nothing spare in it is only tested.
+- **Dispatchers, variants and the set of bodies are as small as the analysis's map allows.** That map says where values can move in your program. That it has nothing spare in it is only tested.
 
 With lean records, these are proved too:
-- **A record holds just the variables that it needs,** in order, with no helper, no global and nothing twice. It needs the outer variables that its function mentions, and those in the records that its function makes. Its case's fields have different names, and the first variable of each name keeps it.
+- **No record holds a helper or a global.** A case's fields have different names, and the first variable of each name keeps it.
 - **The globals** are main's variables that a literal mentions, apart from helpers, in order. There are none without the option.
-- **A function begins by binding just the outer helpers that it mentions.** The code is then trimmed, which changes just three things, and loses no primitive, call or branch:
+- **Keeping empty records out of variables loses no primitive, call or branch.** It changes just three things:
   1. The empty record replaces the callees that "Lean records" describes.
   2. A binding of an empty record is dropped just when its code no longer reads it. The proof doesn't count a record's fields as reads, and that no field needs a dropped binding is only tested.
   3. The block in which a function made its helpers is dropped if it's left empty.
@@ -200,16 +213,18 @@ With lean records, these are proved too:
 The proofs need each variable to be bound to one thing, and each call to have its own number. Both are checked on every call of `rewrite`, which would panic otherwise. The proofs don't look at what a primitive is, and were run with Int and with the primitives of the demo and of the scripts in test/.
 
 ### Only tested
-These are tried on examples and on generated programs:
-- **Resolving.** Each literal's origin and captures are what a plain reading of the source gives, so an ordinary record has no spare fields. So are the lean records and the globals. A body uses only what's in scope.
-- **That both programs do the same thing.** The rewritten program runs the same primitives and tests the same conditions, on the same values and in the same order among its calls. It ends with the same result or failure. Two separate interpreters are compared. As it runs, a call with no check only gets its targets, and a record is only in places of its variant. The same goes for lean records, where no global is read before it's bound.
-- **That trimmed code still binds all that it reads,** in records' fields too, and that the bindings it drops are helpers'. It's compared with a plain reading of the rules.
-- **That lean records change nothing else,** such as the calls' targets, the variants' tags and what's refused.
-- **Which fields are boxed.** They're just those that a plain search of the variants finds.
-- **That the flow graph has no spare edges or places.** The calls' targets, the variants, and the variant of each place in code that's called are exactly those that a plain, separate 0-CFA finds.
-- **That a missing route only makes a check fail,** in an interpreter whose places can hold any record. Until then, the run is the same as your program's.
-- **Which programs are refused.** It's just those in which a plain reading finds a mistake, and the reason given is one of them.
+These are tried on examples and on generated programs. Most are compared with a slow, plain version of the rule, which is written separately.
+- **Your program is read correctly.** Each literal's origin, each record's fields and the globals are what the source's names call for, with lean records and without. A body uses only what's in scope.
+- **Both programs do the same thing.** The rewritten program runs the same primitives and tests the same conditions, on the same values and in the same order among its calls. It ends with the same result or failure. Two separate interpreters are compared. As it runs, a call with no check only gets its targets, and a record is only ever held where its variant is expected. The same goes for lean records, where no global is read before it's bound.
+- **Lean code still binds all that it reads,** in records' fields too, and only helpers lose their bindings.
+- **Lean records change nothing else,** such as the calls' targets, the variants' tags and what's refused.
+- **Just the right fields are boxed.**
+- **The analysis finds nothing spare.** The calls' targets, the variants, and the variant of each variable, store and result in code that's called are exactly those that a textbook 0-CFA finds.
+- **A missing route only makes a check fail,** in an interpreter that can hold any record anywhere. Until then, the run is the same as your program's.
+- **A program is refused just when it has a mistake,** and the reason given is one of its mistakes.
 - Each dispatcher is called, and no two have the same cases.
-- The analysis keeps no more values for an expression that's repeated, or for the parts of a choice.
+- The analysis uses no more memory for values when an expression is repeated, or for the parts of a choice.
 
-The limit on nesting is tested in each place where an expression can nest, in both builds. The listing is tested on examples alone. It isn't proved that the passes end or never panic.
+The limit on nesting is tested for each way in which expressions can nest, in both builds. The listing, and the order in which a function makes records afresh, are tested on examples alone. It isn't proved that `rewrite` ends or never panics.
+
+To check all of this, run `stet prove --thorough` and then `stet test --thorough --scripts`.
