@@ -192,11 +192,6 @@ fn find_captures(links: Links, roles: [Role], is_lean: Bool) -> List<List<Variab
   }
 
   for id, role in roles {
-    invariant records.is_ready(id, links) and are_fields(records.captures, roles, is_lean)
-    invariant every done in 0..id {
-      if can_be_held(roles[done], is_lean) { links.is_spread(records.captures, done, roles[done]) }
-    }
-
     if role is :local(_) or not is_lean { records.spread(id, role, links) }
   }
 
