@@ -18,10 +18,8 @@
 - The source is untyped, so a call that no function can fit isn't refused, since it may never run. Its target is `nowhere`, and it fails if it's reached.
 - A function with the wrong number of parameters gets no case, and doesn't stop a call from being direct.
 - A function makes records afresh once, as it begins, in the order that it first mentions them. The function that declares a helper, or main, uses the binding where it's declared.
-- A record's fields are in the order that their variables were declared.
 - A field that has to be renamed gets its variable's id, as in `x_3`, and then underscores until no other field there has that name. The table of variables keeps the source's names.
 - The listing has the variants in the order of their numbers.
-- Calls with the same targets share one dispatcher.
 - Two tags share a variant only if one variable, store or expression can have both, or other tags link them that way. Being passed to calls that go `nowhere` doesn't join them.
 - Both arms of a branch are taken to be possible, whatever its condition.
 - Any primitive may return plain data, so a call of what a primitive returned always needs a check.

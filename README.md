@@ -55,7 +55,7 @@ main = {
 | Field | What it has |
 |-|-|
 | `main`, `functions` | The rewritten code. Each function takes its record and its arguments. |
-| `dispatchers` | The tags that each one chooses among. Emit each as a switch on the record's tag. |
+| `dispatchers` | The tags that each one chooses among. Calls with the same targets share one. Emit each as a switch on the record's tag. |
 | `origins` | For each tag, its literal's label, its name and the literal around it. |
 | `variants` | The new types, with a case for each tag and a field for each capture. |
 | `variables`, `stores`, `returns` | Which variant each of those holds, for a target that needs types. |
